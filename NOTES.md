@@ -1,0 +1,20 @@
+# Notes
+
+## Open questions about the spec
+1. **Should a tie pass?** The spec wants the shield to mate *before* any signal contact, but marks a
+   tilt as failing only when a tip touches at a *smaller* depth. We follow the second, so a margin
+   of zero passes, and the verdict says that there's no margin.
+2. **Does a mating face have edges?** The spec doesn't say what shape a face has. Each one is a
+   whole plane here, and each part names the face that it mates with. So the tool doesn't notice a
+   shield that lands beside its face, or a tip that lands on a neighbor's.
+3. **Can the plug roll or slide in its guide?** The spec only speaks of tilt. The plug here pivots
+   about its own origin, with no roll, and that origin travels along the guide's axis.
+
+## Rules that must always hold
+1. Every tilt that's checked, sampled or refined, lies inside the cone.
+2. The samples include the straight-in tilt and one full ring at the cone's edge, and no ring index
+   and step appear twice.
+3. A tilt is marked failing exactly when some signal tip touches at a smaller depth than the shield.
+4. The reported worst margin is the smallest margin over all the samples and the refined tilt.
+5. A design never passes if a tip touched before the shield at any tilt that was checked.
+6. No name can add markup to an SVG.
