@@ -1,0 +1,89 @@
+// The tilts that a guide allows, and the grid of them that's sampled. Angles are in degrees.
+
+// At 90 degrees the plug would go in sideways.
+pub type HalfAngle = F64 where 0.0 <= it < 90.0, "must be at least 0 and under 90 degrees"
+
+// Every sample is kept in memory, so the grid has a limit.
+pub type Rings = Int where 1 <= it <= 1000
+pub type Steps = Int where 4 <= it <= 3600
+
+pub data Tilt {
+  lean: F64,    // from the guide's axis
+  toward: F64,  // the side that the plug's nose leans to, from +x round to +y
+}
+
+pub fn Tilt.is_inside(self, half_angle: F64) -> Bool { 0.0 <= @lean <= half_angle }
+
+// Ring 0 is the straight-in tilt alone. Rings 1 to `rings` have `steps` samples each.
+pub data Grid { half_angle: HalfAngle, rings: Rings, steps: Steps }
+
+pub data Sample { ring: Int, step: Int, tilt: Tilt }
+
+spec fn Grid.is_at(self, sample: Sample, ring: Int, step: Int, lean: F64) -> Bool {
+  0 <= step < @steps
+    and sample.ring == ring
+    and sample.step == step
+    and sample.tilt.lean == lean
+    and identical(sample.tilt.toward, 360.0 * F64(step) / F64(@steps))
+}
+
+// The last samples are one full ring at the cone's edge, evenly spaced.
+spec fn Grid.ends_with_edge_ring(self, samples: [Sample]) -> Bool {
+  start = samples.size - @steps
+  start >= 0
+    and every i in start..samples.size { @is_at(samples[i], @rings, i - start, @half_angle) }
+}
+
+// No ring index and step appear twice.
+spec fn has_no_repeats(samples: [Sample]) -> Bool {
+  every i in 0..samples.size {
+    every j in 0..i {
+      samples[i].ring != samples[j].ring or samples[i].step != samples[j].step
+    }
+  }
+}
+
+// Returns every sample, ring by ring from the inside out.
+pub fn Grid.samples(self) -> List<Sample> {
+  // Every sampled tilt lies inside the cone.
+  claim every sample in result { 0.0 <= sample.tilt.lean <= @half_angle }
+
+  // The first is straight in.
+  claim result.size == 1 + @rings * @steps
+  claim result[0].ring == 0 and result[0].tilt.lean == 0.0
+
+  claim @ends_with_edge_ring(result)
+  claim has_no_repeats(result)
+
+  var samples: List<Sample> = [Sample { ring: 0, step: 0, tilt: Tilt { lean: 0.0, toward: 0.0 } }]
+  for ring in 1..@rings + 1 {
+    invariant samples.size == 1 + (ring - 1) * @steps and has_no_repeats(samples)
+    invariant every sample in samples { sample.ring < ring }
+    invariant if ring > @rings { @ends_with_edge_ring(samples) }
+
+    lean = @lean_of(ring)
+    spec start = samples.size
+    for step in 0..@steps {
+      invariant samples.size == start + step and has_no_repeats(samples)
+      invariant every sample in samples {
+        sample.ring < ring or (sample.ring == ring and sample.step < step)
+      }
+
+      invariant every i in start..samples.size { @is_at(samples[i], ring, i - start, lean) }
+
+      toward = 360.0 * F64(step) / F64(@steps)
+      samples.push(Sample { ring, step, tilt: Tilt { lean, toward } })
+    }
+  }
+
+  samples
+}
+
+fn Grid.lean_of(self, ring: Rings) -> F64 {
+  require ring <= @rings
+  claim 0.0 <= result <= @half_angle
+  claim if ring == @rings { result == @half_angle }
+
+  // Dividing first makes the edge's fraction exactly 1, so rounding can't push it out of the cone.
+  @half_angle * (F64(ring) / F64(@rings))
+}
