@@ -1,0 +1,77 @@
+// Designs for the tests to share, and a plain model of their geometry.
+import vectors { Vec3, vec3 }
+import ./cone { HalfAngle, Tilt }
+import ./design { Contact, Design, Face, Shield }
+
+pub fn flat_face(z: F64) -> Face { Face { name: "flat", z } }
+
+// Returns a design whose parts all mate with one flat face, at a z of 5.
+pub fn flat_plug(half_angle: HalfAngle, corners: List<Vec3<F64>>, tips: List<Vec3<F64>>) -> Design {
+  var contacts = List<Contact>()
+  for index, tip in tips {
+    contacts.push(Contact { name: "P{index + 1}", face: flat_face(5.0), tip })
+  }
+
+  shield = Shield { name: "Shield", face: flat_face(5.0), corners, is_open: false }
+  Design { name: "Plug", half_angle, shield, contacts }
+}
+
+// A generated design is built from these. Lengths are in tenths, and slopes in hundredths.
+pub type Small = Int where -50 <= it <= 50
+pub data SmallPoint { x: Small, y: Small, z: Small }
+pub data SmallFace { z: Small, slope_x: Small, slope_y: Small }
+pub type SmallAngle = Int where 0 <= it <= 89
+pub type SmallEdge = List<SmallPoint> where 1 <= it.size <= 8
+pub type SmallContacts = List<(SmallPoint, SmallFace)> where 1 <= it.size <= 3
+
+pub data SmallPlug {
+  half_angle: SmallAngle,
+  face: SmallFace,
+  edge: SmallEdge,
+  contacts: SmallContacts,
+}
+
+fn SmallPoint.vector(self) -> Vec3<F64> { vec3(F64(@x), F64(@y), F64(@z)) / 10.0 }
+
+fn SmallFace.face(self) -> Face {
+  Face {
+    name: "face",
+    z: F64(@z) / 10.0,
+    slope_x: F64(@slope_x) / 100.0,
+    slope_y: F64(@slope_y) / 100.0,
+  }
+}
+
+pub fn SmallPlug.design(self) -> Design {
+  var contacts = List<Contact>()
+  for index, (tip, face) in @contacts {
+    contacts.push(Contact { name: "P{index + 1}", face: face.face(), tip: tip.vector() })
+  }
+
+  corners = @edge.map(point => point.vector())
+  shield = Shield { name: "Shield", face: @face.face(), corners, is_open: false }
+  Design { name: "Plug", half_angle: F64(@half_angle), shield, contacts }
+}
+
+// The model shares no code with the program. It splits a point into its parts along and across the
+// direction of the lean, and turns the first of those with z.
+pub fn model_depth(tilt: Tilt, point: Vec3<F64>, face: Face) -> F64 {
+  lean = tilt.lean.to_radians()
+  toward = tilt.toward.to_radians()
+  along = point.x * toward.cos() + point.y * toward.sin()
+  across = point.y * toward.cos() - point.x * toward.sin()
+  turned_along = along * lean.cos() + point.z * lean.sin()
+  x = turned_along * toward.cos() - across * toward.sin()
+  y = turned_along * toward.sin() + across * toward.cos()
+  z = point.z * lean.cos() - along * lean.sin()
+  face.z + face.slope_x * x + face.slope_y * y - z
+}
+
+pub fn model_shield_depth(plug: Design, tilt: Tilt) -> F64 {
+  var depth = F64.infinity()
+  for corner in plug.shield.corners {
+    depth = min(depth, model_depth(tilt, corner, plug.shield.face))
+  }
+
+  depth
+}

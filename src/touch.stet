@@ -1,0 +1,95 @@
+// Finds how deep a tilted plug goes before each of its parts touches the socket.
+import math { pi }
+import vectors { Vec2, Vec3, vec3 }
+import extra/dual { Elementary }
+import extra/space { Quat }
+import ./cone { Tilt }
+import ./design { Design, Face }
+
+// Depths are rounded to the nanometer before they're compared. So a tie isn't decided by the noise
+// of floats, and the numbers that are printed are the ones that were judged.
+pub type Millimeters = Decimal(6)
+
+// How far the plug's origin has moved along the guide's axis.
+pub type Depth = Millimeters where -10_000_000_000 <= it <= 10_000_000_000
+
+// The depth at which each part first touches, at one tilt. Tips are in the design's order.
+pub data Reading { tilt: Tilt, shield: Depth, tips: List<Depth> } where tips.size > 0
+
+// Returns a tilt as a point of the plane, where the cone is a disk around the origin.
+pub fn lean_vector(tilt: Tilt) -> Vec2<F64> {
+  space.direction_from_degrees(tilt.toward) * tilt.lean
+}
+
+// Returns the rotation that swings the plug's nose toward `lean`, by its length in degrees.
+pub fn rotation<T: Elementary>(lean: Vec2<T>) -> Quat<T> {
+  axis = vec3(-lean.y, lean.x, T(0.0))
+  Quat.from_rotation_vector(axis.scale(T(pi / 180.0)))
+}
+
+// Returns the depth at which a point of the turned plug reaches a face, with no rounding.
+pub fn travel<T: Elementary>(turn: Quat<T>, point: Vec3<F64>, face: Face) -> T {
+  turned = turn.rotate(vec3(T(point.x), T(point.y), T(point.z)))
+  face.z + face.slope_x * turned.x + face.slope_y * turned.y - turned.z
+}
+
+pub fn depth_of(turn: Quat<F64>, point: Vec3<F64>, face: Face) -> Depth {
+  Millimeters.from_float(travel(turn, point, face), :half_even)
+    else panic("a design's ranges keep its depths in range")
+}
+
+pub fn measure(plug: Design, tilt: Tilt) -> Reading {
+  claim identical(result.tilt, tilt) and result.tips.size == plug.contacts.size
+
+  // Each tip is measured against its own face, and the shield by its earliest corner.
+  claim every index, contact in plug.contacts {
+    result.tips[index] == depth_of(rotation(lean_vector(tilt)), contact.tip, contact.face)
+  }
+
+  claim every corner in plug.shield.corners {
+    result.shield <= depth_of(rotation(lean_vector(tilt)), corner, plug.shield.face)
+  }
+
+  claim any corner in plug.shield.corners {
+    result.shield == depth_of(rotation(lean_vector(tilt)), corner, plug.shield.face)
+  }
+
+  turn = rotation(lean_vector(tilt))
+
+  // A straight edge meets a plane at one of its ends first, so only the corners need trying.
+  shield = plug.shield.corners.map(corner => depth_of(turn, corner, plug.shield.face)).min()
+    else panic("a shield has a corner")
+  tips = plug.contacts.map(contact => depth_of(turn, contact.tip, contact.face))
+  Reading { tilt, shield, tips }
+}
+
+// Returns how much deeper one contact touches than the shield. It's negative if the tip is first.
+pub fn Reading.margin_of(self, contact: Int) -> Millimeters {
+  require 0 <= contact < @tips.size
+
+  @tips[contact] - @shield
+}
+
+// Returns the position of the contact that touches first. A tie goes to the one that's listed
+// first.
+pub fn Reading.first_contact(self) -> Int {
+  claim 0 <= result < @tips.size
+  claim every tip in @tips { @tips[result] <= tip }
+
+  @tips.find_min_by(tip => tip) else panic("a reading has a tip")
+}
+
+// Returns the smallest margin of any contact.
+pub fn Reading.margin(self) -> Millimeters {
+  claim every tip in @tips { result <= tip - @shield }
+  claim any tip in @tips { result == tip - @shield }
+
+  @margin_of(@first_contact())
+}
+
+pub fn Reading.is_failing(self) -> Bool {
+  // A tilt fails exactly when some tip touches at a smaller depth than the shield.
+  claim result == any tip in @tips { tip < @shield }
+
+  @margin() < 0
+}

@@ -1,0 +1,50 @@
+import ./design { Contact }
+import ./plugs { SmallAngle, SmallPlug, flat_face, flat_plug, model_depth, model_shield_depth }
+
+const straight = Tilt { lean: 0.0, toward: 0.0 }
+
+test "leaning toward a side holds that side back" {
+  plug = flat_plug(30.0, [vec3(-2.0, 0.0, 0.0), vec3(2.0, 0.0, 0.0)], [vec3(6.0, 0.0, 0.0)])
+  toward_tip = measure(plug, Tilt { lean: 30.0, toward: 0.0 })
+  expect toward_tip.shield == 4 and toward_tip.tips[0] == 8
+  expect not toward_tip.is_failing()
+
+  away = measure(plug, Tilt { lean: 30.0, toward: 180.0 })
+  expect away.shield == 4 and away.tips[0] == 2 and away.margin() == -2
+  expect away.is_failing()
+}
+
+test "a tie passes, even where floats would round it the wrong way" {
+  var plug = flat_plug(5.0, [vec3(0.0, 0.0, 0.3)], [vec3(0.0, 0.0, 0.0)])
+  plug.shield.face = flat_face(0.4)  // As floats, 0.4 - 0.3 is more than 0.1.
+  plug.contacts[0].face = flat_face(0.1)
+  reading = measure(plug, straight)
+  expect reading.margin() == 0 and not reading.is_failing()
+}
+
+test "a tip that's a nanometer early fails" {
+  plug = flat_plug(5.0, [vec3(0.0, 0.0, 0.0)], [vec3(1.0, 0.0, -1.0), vec3(2.0, 0.0, 0.000001)])
+  reading = measure(plug, straight)
+  expect reading.is_failing() and reading.first_contact() == 1
+}
+
+test "the largest lengths and slopes still have a depth" {
+  face = Face { name: "steep", z: 1e6, slope_x: 1e3, slope_y: 1e3 }
+  var plug = flat_plug(89.0, [vec3(0.0, 0.0, 0.0)], [vec3(0.0, 0.0, 0.0)])
+  plug.contacts[0] = Contact { name: "far", face, tip: vec3(1e6, 1e6, 1e6) }
+  expect measure(plug, Tilt { lean: 35.26, toward: 45.0 }).tips[0] > 2_000_000_000
+}
+
+fn is_near(depth: Depth, expected: F64) -> Bool {
+  (F64(depth.units) / 1e6 - expected).abs() <= 0.51e-6
+}
+
+test "depths match the model's" (small: SmallPlug, lean: SmallAngle, toward: u8) {
+  plug = small.design()
+  tilt = Tilt { lean: F64(lean), toward: F64(toward) * 1.41 }
+  reading = measure(plug, tilt)
+  expect is_near(reading.shield, model_shield_depth(plug, tilt))
+  for index, contact in plug.contacts {
+    expect is_near(reading.tips[index], model_depth(tilt, contact.tip, contact.face))
+  }
+}
