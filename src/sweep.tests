@@ -1,0 +1,33 @@
+import vectors { vec3 }
+import ./cone { Tilt }
+import ./plugs { SmallPlug, flat_plug, model_depth, model_shield_depth }
+
+test "a tip that's beside the shield fails only when the plug leans" {
+  corners = [vec3(-2.0, 0.0, 0.0), vec3(2.0, 0.0, 0.0)]
+  tips = [vec3(0.0, 0.0, -1.0), vec3(6.0, 0.0, -1.0)]
+  expect run(flat_plug(10.0, corners, tips), 3, 8).passes()
+
+  swept = run(flat_plug(30.0, corners, tips), 3, 8)
+  expect not swept.passes() and not swept.sampled[0].is_failing()
+  expect swept.worst().tilt == Tilt { lean: 30.0, toward: 180.0 }
+  expect swept.worst().margin() == -1.133975  // cos 30 - 4 sin 30
+
+  // The other contact is worst at a tilt of its own.
+  expect swept.worst_for(0).tilt == Tilt { lean: 30.0, toward: 90.0 }
+  expect swept.worst_for(0).margin_of(0) == 0.866025
+}
+
+test "a cone with no angle holds only the straight-in tilt" {
+  swept = run(flat_plug(0.0, [vec3(1.0, 0.0, 0.0)], [vec3(9.0, 0.0, -0.5)]), 2, 4)
+  expect swept.sampled.all(reading => reading.margin() == 0.5)
+}
+
+test "each sample's margin and mark match the model's" (small: SmallPlug) {
+  plug = small.design()
+  for reading in run(plug, 2, 6).sampled {
+    tips = plug.contacts.map(contact => model_depth(reading.tilt, contact.tip, contact.face))
+    expected = (tips.min() else panic("there's a tip")) - model_shield_depth(plug, reading.tilt)
+    expect (F64(reading.margin().units) / 1e6 - expected).abs() <= 1.01e-6
+    if expected.abs() > 1.01e-6 { expect reading.is_failing() == (expected < 0.0) }
+  }
+}
