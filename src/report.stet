@@ -1,0 +1,93 @@
+// The text that the command prints.
+import printf
+import unicode { Align }
+import ./cone { Tilt }
+import ./design { Design }
+import ./sweep { Sweep }
+import ./touch { Reading }
+
+// Returns the verdict, and the table of margins for each contact.
+pub fn summary(plug: Design, swept: Sweep) -> Text {
+  grid = swept.grid
+  worst = swept.worst()
+  failing = swept.sampled.count(reading => reading.is_failing())
+  lines: List<Text> = [
+    "{plug.name}: {verdict(plug, worst)}",
+    "",
+    "Cone          {grid.half_angle}° half-angle, in {grid.rings.with_noun("ring", "rings")} of {grid.steps} steps",
+    "Samples       {swept.samples.size}, with {failing} failing",
+    "Worst margin  {finding(plug, worst)}",
+    "{plug.shield.name} touches at a depth of {worst.shield.text()} mm at that tilt.",
+  ]
+
+  // A name could otherwise forge a line, or send commands to the terminal.
+  heading = lines.map(line => printf.replace_control_chars(line)).join("\n")
+  "{heading}\n\n{contact_table(plug, swept, worst)}"
+}
+
+pub fn verdict(plug: Design, worst: Reading) -> Text {
+  first = plug.contacts[worst.first_contact()].name
+  if worst.is_failing() { return "FAIL, {first} touches before {plug.shield.name}" }
+  if worst.margin() == 0 {
+    return "PASS with no margin, {first} ties with {plug.shield.name}"
+  }
+
+  "PASS, {plug.shield.name} touches first"
+}
+
+pub fn tilt_text(tilt: Tilt) -> Text { "{angle(tilt.lean)}° toward {angle(tilt.toward)}°" }
+
+fn angle(degrees: F64) -> Text { degrees.to_fixed(3) }
+
+fn finding(plug: Design, reading: Reading) -> Text {
+  first = plug.contacts[reading.first_contact()].name
+  "{reading.margin().text()} mm, for {first} at {tilt_text(reading.tilt)}"
+}
+
+fn mark(is_failing: Bool) -> Text {
+  if is_failing { "FAIL" } else { "ok" }
+}
+
+fn contact_table(plug: Design, swept: Sweep, worst: Reading) -> Text {
+  var rows: List<List<Text>> = [
+    ["", "Margin", "Depth at", "Margin at", "Its own"],
+    [
+      "Contact", "straight in", "worst tilt", "worst tilt", "worst margin", "Lean", "Toward",
+      "Result",
+    ],
+  ]
+  for index, contact in plug.contacts {
+    own = swept.worst_for(index)
+    rows.push([
+      contact.name,
+      swept.sampled[0].margin_of(index).text(),
+      worst.tips[index].text(),
+      worst.margin_of(index).text(),
+      own.margin_of(index).text(),
+      angle(own.tilt.lean),
+      angle(own.tilt.toward),
+      mark(own.margin_of(index) < 0),
+    ])
+  }
+
+  unicode.format_table(rows, [Align.left] + List.filled(6, Align.right))
+}
+
+// Returns a table with a row for each sampled tilt.
+pub fn sample_table(plug: Design, swept: Sweep) -> Text {
+  var rows: List<List<Text>> = [["Ring", "Step", "Lean", "Toward", "Margin", "First tip", "Result"]]
+  for index, sample in swept.samples {
+    reading = swept.sampled[index]
+    rows.push([
+      "{sample.ring}",
+      "{sample.step}",
+      angle(sample.tilt.lean),
+      angle(sample.tilt.toward),
+      reading.margin().text(),
+      plug.contacts[reading.first_contact()].name,
+      mark(reading.is_failing()),
+    ])
+  }
+
+  unicode.format_table(rows, List.filled(5, Align.right))
+}
