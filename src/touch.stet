@@ -21,6 +21,11 @@ pub fn lean_vector(tilt: Tilt) -> Vec2<F64> {
   space.direction_from_degrees(tilt.toward) * tilt.lean
 }
 
+// The reverse of `lean_vector`.
+pub fn tilt_of(lean: Vec2<F64>) -> Tilt {
+  Tilt { lean: lean.length(), toward: space.angle_of(lean).to_degrees().floor_mod(360.0) }
+}
+
 // Returns the rotation that swings the plug's nose toward `lean`, by its length in degrees.
 pub fn rotation<T: Elementary>(lean: Vec2<T>) -> Quat<T> {
   axis = vec3(-lean.y, lean.x, T(0.0))
