@@ -8,7 +8,7 @@
   "shield": {
     "face": "shell",
     "edge": [
-      [-7, 3, 0], [1, 3, 0], [2, 3, -1.5], [7, 3, -1.5],
+      [-7, 3, 0], [0.2, 3, 0], [1.2, 3, -1.5], [7, 3, -1.5],
       [6.2, -1, -1.5], [6, -2, 0], [5.8, -3, 0], [-5.8, -3, 0]
     ]
   },

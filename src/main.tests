@@ -31,6 +31,8 @@ test "a failing design is reported in full, and exits with 1" with scenarios {
 
     Cone          30° half-angle, in 1 ring of 4 steps
     Samples       5, with 1 failing
+    Worst sample  -2.000000 mm, for D+ at 30.000° toward 180.000°
+    Refined       -2.000000 mm, for D+ at 30.000° toward 180.000°
     Worst margin  -2.000000 mm, for D+ at 30.000° toward 180.000°
     Shield touches at a depth of 5.000000 mm at that tilt.
 
@@ -63,6 +65,16 @@ test "a design passes with 0, and is told if it only ties" with scenarios {
     tie = run_command("tie.json --rings 1 --steps 4")
     expect tie.exit_code == 0
     expect tie.stdout.starts_with("Plug: PASS with no margin, D+ ties with Shield\n")
+  })
+}
+
+test "a design that only fails between samples still fails" with scenarios {
+  with_tool(() => {
+    coarse = run_command("notched.json --rings 1 --steps 4")
+    expect coarse.exit_code == 1 and coarse.stdout.contains("Samples       5, with 0 failing")
+
+    // CLK is 2.562135 mm outside the notch, so its margin is 0.15 + 0.1 cos 8 - 2.562135 sin 8.
+    expect coarse.stdout.contains("Worst margin  -0.107553 mm, for CLK at 8.000° toward 229.236°")
   })
 }
 

@@ -16,6 +16,8 @@ pub fn summary(plug: Design, swept: Sweep) -> Text {
     "",
     "Cone          {grid.half_angle}° half-angle, in {grid.rings.with_noun("ring", "rings")} of {grid.steps} steps",
     "Samples       {swept.samples.size}, with {failing} failing",
+    "Worst sample  {finding(plug, swept.worst_sample())}",
+    "Refined       {finding(plug, swept.worst_refined())}",
     "Worst margin  {finding(plug, worst)}",
     "{plug.shield.name} touches at a depth of {worst.shield.text()} mm at that tilt.",
   ]
@@ -35,9 +37,12 @@ pub fn verdict(plug: Design, worst: Reading) -> Text {
   "PASS, {plug.shield.name} touches first"
 }
 
-pub fn tilt_text(tilt: Tilt) -> Text { "{angle(tilt.lean)}° toward {angle(tilt.toward)}°" }
+pub fn tilt_text(tilt: Tilt) -> Text { "{angle(tilt.lean)}° toward {direction(tilt)}°" }
 
 fn angle(degrees: F64) -> Text { degrees.to_fixed(3) }
+
+// A direction that rounds up to 360 is shown as 0.
+fn direction(tilt: Tilt) -> Text { angle(tilt.toward.round_to(3).floor_mod(360.0)) }
 
 fn finding(plug: Design, reading: Reading) -> Text {
   first = plug.contacts[reading.first_contact()].name
@@ -65,7 +70,7 @@ fn contact_table(plug: Design, swept: Sweep, worst: Reading) -> Text {
       worst.margin_of(index).text(),
       own.margin_of(index).text(),
       angle(own.tilt.lean),
-      angle(own.tilt.toward),
+      direction(own.tilt),
       mark(own.margin_of(index) < 0),
     ])
   }
@@ -82,7 +87,7 @@ pub fn sample_table(plug: Design, swept: Sweep) -> Text {
       "{sample.ring}",
       "{sample.step}",
       angle(sample.tilt.lean),
-      angle(sample.tilt.toward),
+      direction(sample.tilt),
       reading.margin().text(),
       plug.contacts[reading.first_contact()].name,
       mark(reading.is_failing()),

@@ -1,14 +1,22 @@
 // Measures a design over its whole cone, and finds the worst tilt.
-import ./cone { Grid, Rings, Sample, Steps }
-import ./design { Design }
-import ./touch { Reading }
+import ./cone { Grid, Rings, Sample, Steps, Tilt }
+import ./design { Contact, Design }
+import ./refine
+import ./touch { Millimeters, Reading }
 
+// Every contact is refined, since the one that's worst between samples needn't be the one that's
+// worst at them. The worst of those is "the refined tilt".
 pub type Sweep {
   pub readonly grid: Grid,
   pub readonly samples: List<Sample>,
   pub readonly sampled: List<Reading>,  // one for each sample
+  pub readonly refined: List<Reading>,  // one for each contact
 }
-  claim @sampled.size == @samples.size and @samples.size > 0
+  claim @sampled.size == @samples.size and @samples.size > 0 and @refined.size > 0
+
+  // Every tilt that was measured lies inside the cone.
+  claim every reading in @sampled { 0.0 <= reading.tilt.lean <= @grid.half_angle }
+  claim every reading in @refined { 0.0 <= reading.tilt.lean <= @grid.half_angle }
 
 pub fn run(plug: Design, rings: Rings, steps: Steps) -> Sweep {
   // The design's own cone is swept, and each reading is of its sample's tilt.
@@ -19,11 +27,58 @@ pub fn run(plug: Design, rings: Rings, steps: Steps) -> Sweep {
   grid = Grid { half_angle: plug.half_angle, rings, steps }
   samples = grid.samples()
   sampled = samples.map(sample => touch.measure(plug, sample.tilt))
-  Sweep { grid, samples, sampled }
+
+  var refined = List<Reading>()
+  for index, contact in plug.contacts {
+    margins = sampled.map(reading => reading.margin_of(index))
+    tilt = refine_contact(plug, contact, grid, samples, margins)
+    refined.push(touch.measure(plug, tilt))
+  }
+
+  Sweep { grid, samples, sampled, refined }
+}
+
+// Searches from a contact's worst sample, and from every other dip in its margins, since a narrow
+// valley can go much lower than its samples do.
+fn refine_contact(
+  plug: Design,
+  contact: Contact,
+  grid: Grid,
+  samples: [Sample],
+  margins: [Millimeters],
+) -> Tilt {
+  claim result.is_inside(plug.half_angle)
+
+  worst = margins.find_min_by(margin => margin) else panic("there's a sample")
+  var best = refine.descend(plug, contact, samples[worst].tilt, grid.spacing())
+  for index, sample in samples {
+    if index == worst or not is_dip(grid, sample, margins) { continue }
+    found = refine.descend(plug, contact, sample.tilt, grid.spacing())
+    if found.margin < best.margin { best = found }
+  }
+
+  best.tilt
+}
+
+// Whether a sample's margin is lower than its neighbors'. Of a run of equal ones, the first counts.
+fn is_dip(grid: Grid, sample: Sample, margins: [Millimeters]) -> Bool {
+  Sample { ring, step, .. } = sample
+  if ring == 0 { return true }
+
+  margin = margins[grid.position(ring, step)]
+  is_lowest_around = margin < margins[grid.position(ring, step - 1)]
+    and margin <= margins[grid.position(ring, step + 1)]
+
+  // A valley that runs out to the edge may be lowest there, even if the samples beside it rise.
+  if ring == grid.rings { return is_lowest_around }
+
+  is_lowest_around
+    and margin < margins[grid.position(ring - 1, step)]
+    and margin <= margins[grid.position(ring + 1, step)]
 }
 
 // Returns the reading with the smallest margin. A tie goes to the earliest.
-pub fn worst_of(readings: [Reading]) -> Reading {
+fn worst_of(readings: [Reading]) -> Reading {
   require readings.size > 0
   claim every reading in readings { result.margin() <= reading.margin() }
   claim any reading in readings { identical(result, reading) }
@@ -31,18 +86,38 @@ pub fn worst_of(readings: [Reading]) -> Reading {
   readings.min_by(reading => reading.margin()) else panic("there's a reading")
 }
 
-pub fn Sweep.worst(self) -> Reading { worst_of(@sampled) }
+pub fn Sweep.worst_sample(self) -> Reading { worst_of(@sampled) }
+
+pub fn Sweep.worst_refined(self) -> Reading { worst_of(@refined) }
+
+pub fn Sweep.worst(self) -> Reading {
+  // The worst margin is the smallest over all the samples and the refined tilts.
+  claim every reading in @sampled { result.margin() <= reading.margin() }
+  claim every reading in @refined { result.margin() <= reading.margin() }
+  claim (any reading in @sampled { identical(result, reading) })
+    or (any reading in @refined { identical(result, reading) })
+
+  sample = @worst_sample()
+  refined = @worst_refined()
+  if refined.margin() < sample.margin() { refined } else { sample }
+}
 
 // Returns the reading at which one contact has its smallest margin.
 pub fn Sweep.worst_for(self, contact: Int) -> Reading {
-  @sampled.min_by(reading => reading.margin_of(contact)) else panic("there's a sample")
+  sample = @sampled.min_by(reading => reading.margin_of(contact)) else panic("there's a sample")
+  refined = @refined.min_by(reading => reading.margin_of(contact)) else panic("there's a contact")
+  if refined.margin_of(contact) < sample.margin_of(contact) { refined } else { sample }
+}
+
+spec fn shield_is_never_late(readings: [Reading]) -> Bool {
+  every reading in readings {
+    every tip in reading.tips { reading.shield <= tip }
+  }
 }
 
 pub fn Sweep.passes(self) -> Bool {
   // A design passes exactly when no tip touched before the shield, at any tilt that was measured.
-  claim result == every reading in @sampled {
-    every tip in reading.tips { reading.shield <= tip }
-  }
+  claim result == (shield_is_never_late(@sampled) and shield_is_never_late(@refined))
 
   not @worst().is_failing()
 }

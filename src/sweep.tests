@@ -31,3 +31,32 @@ test "each sample's margin and mark match the model's" (small: SmallPlug) {
     if expected.abs() > 1.01e-6 { expect reading.is_failing() == (expected < 0.0) }
   }
 }
+
+test "a failing tilt between samples is found, though another contact has the worst sample" {
+  // The second tip is 5 mm from the shield, in a direction that no sample leans in.
+  tips = [vec3(0.0, 0.0, -0.1), vec3(3.0, 4.0, -2.75)]
+  swept = run(flat_plug(30.0, [vec3(0.0, 0.0, 0.0)], tips), 1, 4)
+  expect swept.sampled.all(reading => not reading.is_failing())
+  expect swept.worst_sample().first_contact() == 0
+
+  expect not swept.passes() and swept.worst().first_contact() == 1
+  expect swept.worst().margin() == -0.11843  // 2.75 cos 30 - 5 sin 30
+}
+
+test "no tilt of a finer grid is worse than what's reported" (small: SmallPlug) {
+  plug = small.design()
+  swept = run(plug, 12, 72)
+  for index, contact in plug.contacts {
+    var lowest = F64.infinity()
+    for ring in 0..=25 {
+      for step in 0..199 {
+        tilt = Tilt { lean: plug.half_angle * F64(ring) / 25.0, toward: 360.0 * F64(step) / 199.0 }
+        margin = model_depth(tilt, contact.tip, contact.face) - model_shield_depth(plug, tilt)
+        lowest = min(lowest, margin)
+      }
+    }
+
+    expect F64(swept.worst_for(index).margin_of(index).units) / 1e6 <= lowest + 1.01e-6
+    expect F64(swept.worst().margin().units) / 1e6 <= lowest + 1.01e-6
+  }
+}
