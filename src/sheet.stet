@@ -1,0 +1,197 @@
+// Lays out a flat drawing as an SVG sheet, with a heading, tags, a key and a scale bar.
+//
+// All markup here is built as Html, which escapes each value that's put into it.
+import markup
+import unicode
+import vectors { Vec2, Vec3, vec2 }
+import extra/space { Bounds }
+
+pub table Pen  | color: Str | width: F64 | dashes: Str | fill_opacity: F64 {
+  body         | "#7d8da1"  | 0.0        | "none"      | 0.06
+  seam         | "#b4bfcc"  | 1.0        | "none"      | 0.0
+  shield       | "#1f5fa8"  | 2.5        | "none"      | 0.0
+  safe         | "#1b7f4b"  | 3.0        | "none"      | 0.0
+  early        | "#c62828"  | 3.0        | "none"      | 0.0
+  shield_face  | "#7fa9dc"  | 2.0        | "none"      | 0.15
+  contact_face | "#d39a2c"  | 2.0        | "none"      | 0.15
+  axis         | "#8a94a0"  | 1.0        | "12 3 2 3"  | 0.0
+  travel       | "#55606c"  | 1.0        | "2 3"       | 0.0
+  arrow        | "#333c46"  | 1.5        | "none"      | 0.0
+}
+
+// Points are in millimeters, with y up.
+pub data Stroke { points: List<Vec2<F64>>, pen: Pen }
+pub data Marker { at: Vec2<F64>, pen: Pen, tag: Text? }
+
+// A row of the key. One with a tag explains a marker, and one without explains a stroke.
+pub data KeyRow { pen: Pen, tag: Text?, depth: Text = "", margin: Text = "", name: Text }
+
+pub data Sheet {
+  title: Text,
+  notes: List<Text>,
+  strokes: List<Stroke>,
+  markers: List<Marker>,
+  key: List<KeyRow>,
+  tags_above: F64,  // markers with a greater y are tagged above the drawing, and the rest below
+}
+
+// These are in pixels.
+const border = 30.0
+const row_height = 24.0
+const tag_pitch = 26.0
+const tag_room = 56.0
+const name_column = 235.0
+const least_plot_width = 640.0
+const most_plot_height = 520.0
+
+// Where the drawing is on the sheet.
+data Plot { left: F64, top: F64, size: Vec2<F64>, center: Vec2<F64>, pixels_per_mm: F64 }
+
+fn Plot.place(self, point: Vec2<F64>) -> Vec2<F64> {
+  offset = (point - @center) * @pixels_per_mm
+  vec2(@left + @size.x / 2.0 + offset.x, @top + @size.y / 2.0 - offset.y)
+}
+
+fn Sheet.plot(self, top: F64) -> Plot {
+  points = @strokes.flat_map(stroke => stroke.points) + @markers.map(marker => marker.at)
+  bounds = Bounds.from_points(points.map(point => Vec3.of(point, 0.0)))
+  extent = bounds.size().xy().max(vec2(0.001, 0.001))  // A drawing may be a single point.
+  width = max(least_plot_width, tag_pitch * F64(@markers.count(marker => marker.tag is not none)))
+  pixels_per_mm = min(width / extent.x, most_plot_height / extent.y)
+  size = vec2(width, extent.y * pixels_per_mm)
+  Plot { left: border, top, size, center: bounds.center().xy(), pixels_per_mm }
+}
+
+pub fn Sheet.svg(self) -> Text {
+  heading_bottom = 44.0 + 20.0 * F64(@notes.size)
+  plot = @plot(heading_bottom + tag_room)
+  scale_y = plot.top + plot.size.y + tag_room + 16.0
+  key_at = vec2(plot.left + plot.size.x + 50.0, plot.top - 16.0)
+
+  var right = border + text_width(@title, 18.0)
+  for note in @notes { right = max(right, border + text_width(note, 13.0)) }
+  for row in @key {
+    right = max(right, key_at.x + name_column + text_width(row.name, 13.0))
+  }
+
+  width = (right + border).ceil()
+  height = (max(scale_y, key_at.y + row_height * F64(@key.size)) + border).ceil()
+
+  var parts = List<Html>()
+  for index, note in @notes {
+    parts.push("<text x='{border}' y='{62 + 20 * index}' fill='#55606c'>{note}</text>\n")
+  }
+
+  for stroke in @strokes {
+    parts.push(line(stroke.points.map(point => plot.place(point)), stroke.pen))
+  }
+
+  parts.push(tags(plot, @markers.filter(marker => marker.at.y > @tags_above), plot.top - 30.0))
+  below = @markers.filter(marker => marker.at.y <= @tags_above)
+  parts.push(tags(plot, below, plot.top + plot.size.y + 30.0))
+  for marker in @markers { parts.push(ring(plot.place(marker.at), marker.pen)) }
+  parts.push(scale_bar(plot, scale_y))
+  parts.push(key_table(@key, key_at))
+
+  document: Html = """
+    <svg xmlns="http://www.w3.org/2000/svg" width="{width}" height="{height}" viewBox="0 0 {width} {height}"
+      font-family="sans-serif" font-size="13" fill="#1c232b" stroke-linejoin="round" stroke-linecap="round">
+    <rect width="100%" height="100%" fill="white"/>
+    <text x="{border}" y="38" font-size="18" font-weight="bold">{@title}</text>
+    {parts}</svg>
+
+    """
+  document.xml()
+}
+
+// The viewer picks the font, so this is a generous guess.
+fn text_width(text: Str, font_size: F64) -> F64 {
+  0.65 * font_size * F64(unicode.display_width(text))
+}
+
+fn pixels(x: F64) -> Text { x.to_fixed(2) }
+
+fn line(points: [Vec2<F64>], pen: Pen) -> Html {
+  path = points.map(point => "{pixels(point.x)},{pixels(point.y)}").join(" ")
+  """
+    <polyline points="{path}" stroke="{pen.color}" stroke-width="{pen.width}" stroke-dasharray="{pen.dashes}" fill="{pen.color}" fill-opacity="{pen.fill_opacity}"/>
+
+    """
+}
+
+fn ring(at: Vec2<F64>, pen: Pen) -> Html {
+  """
+    <circle class="touch" cx="{pixels(at.x)}" cy="{pixels(at.y)}" r="5" fill="white" fill-opacity="0.6" stroke="{pen.color}" stroke-width="2"/>
+
+    """
+}
+
+fn badge(at: Vec2<F64>, tag: Str, pen: Pen) -> Html {
+  """
+    <circle cx="{pixels(at.x)}" cy="{pixels(at.y)}" r="10.5" fill="{pen.color}"/>
+    <text x="{pixels(at.x)}" y="{pixels(at.y + 4.0)}" text-anchor="middle" font-size="11" fill="white">{tag}</text>
+
+    """
+}
+
+// Returns the markers' tags in one row, each with a line to its marker.
+fn tags(plot: Plot, markers: [Marker], y: F64) -> Html {
+  tagged = markers.filter(marker => marker.tag is not none).sorted_by(marker => marker.at.x)
+  points = tagged.map(marker => plot.place(marker.at))
+  xs = spread(points.map(point => point.x), plot.left + plot.size.x)
+  var parts = List<Html>()
+  for index, marker in tagged {
+    at = vec2(xs[index], y)
+    parts.push(line([points[index], at], :seam))
+    if marker.tag is some(tag) { parts.push(badge(at, tag, marker.pen)) }
+  }
+
+  Html.join(parts)
+}
+
+// Moves sorted positions apart until their tags don't overlap, with none past `right`.
+fn spread(take xs: List<F64>, right: F64) -> List<F64> {
+  for index in 1..xs.size { xs[index] = max(xs[index], xs[index - 1] + tag_pitch) }
+  for index in 0..xs.size {
+    xs[index] = min(xs[index], right - tag_pitch * F64(xs.size - 1 - index))
+  }
+
+  xs
+}
+
+fn scale_bar(plot: Plot, y: F64) -> Html {
+  length = 10.0.pow((200.0 / plot.pixels_per_mm).log10().floor())
+  end = plot.left + length * plot.pixels_per_mm
+  bar = line(
+    [vec2(plot.left, y - 5.0), vec2(plot.left, y), vec2(end, y), vec2(end, y - 5.0)],
+    :arrow,
+  )
+  "{bar}<text x='{pixels(end + 8.0)}' y='{pixels(y + 2.0)}'>{length.round_to(9)} mm</text>\n"
+}
+
+fn key_table(rows: [KeyRow], at: Vec2<F64>) -> Html {
+  var parts: List<Html> = [key_text(at, "Depth, mm", "Margin, mm", "", "#55606c")]
+  for index, row in rows {
+    start = at + vec2(0.0, row_height * F64(index + 1))
+    if row.tag is some(tag) {
+      parts.push(badge(start, tag, row.pen))
+    } else {
+      end = start + vec2(name_column - 15.0, 0.0)
+      parts.push(line([end - vec2(40.0, 0.0), end], row.pen))
+    }
+
+    color = if row.pen is :early { row.pen.color } else { "#1c232b" }
+    parts.push(key_text(start, row.depth, row.margin, row.name, color))
+  }
+
+  Html.join(parts)
+}
+
+fn key_text(at: Vec2<F64>, depth: Str, margin: Str, name: Str, color: Str) -> Html {
+  """
+    <g transform="translate({pixels(at.x)} {pixels(at.y + 4.0)})" fill="{color}">
+    <text x="115" text-anchor="end">{depth}</text><text x="{name_column - 15.0}" text-anchor="end">{margin}</text>
+    <text x="{name_column}">{name}</text></g>
+
+    """
+}

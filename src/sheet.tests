@@ -1,0 +1,41 @@
+// Returns a sheet that has `name` everywhere that text can go.
+fn sheet_with(name: Str) -> Sheet {
+  Sheet {
+    title: name,
+    notes: [name],
+    strokes: [Stroke { points: [vec2(0.0, 0.0), vec2(8.0, 2.0)], pen: :shield }],
+    markers: [Marker { at: vec2(8.0, 2.0), pen: :early, tag: name }],
+    key: [KeyRow { pen: :early, tag: name, depth: name, margin: name, name }],
+    tags_above: 0.0,
+  }
+}
+
+table Piece | text: Str {
+  script    | "<script>alert(1)</script>"
+  end_tag   | "</text>"
+  quotes    | `" onload='x'`
+  entity    | "&lt;&bogus;"
+  comment   | "<!--"
+  cdata     | "]]>"
+}
+
+test "no text can add a tag" (pieces: List<Piece>, rest: Text) {
+  svg = sheet_with(pieces.map(piece => piece.text).join("") + rest).svg()
+  plain = sheet_with("A").svg()
+  expect svg.count("<") == plain.count("<") and svg.count(">") == plain.count(">")
+  expect not svg.contains("&bogus;")
+}
+
+test "text is escaped, and what XML forbids is replaced" {
+  expect sheet_with("a<b>&\u{1}").svg().contains(">a&lt;b&gt;&amp;\u{FFFD}</text>")
+}
+
+test "the drawing fills the plot, with y up" {
+  plot = sheet_with("A").plot(100.0)
+  expect plot.place(vec2(0.0, 0.0)) == vec2(30.0, 260.0)
+  expect plot.place(vec2(8.0, 2.0)) == vec2(670.0, 100.0)
+}
+
+test "crowded tags move apart, and stay on the plot" {
+  expect spread([10.0, 10.0, 100.0, 195.0, 200.0], 200.0) == [10.0, 36.0, 100.0, 174.0, 200.0]
+}
