@@ -1,4 +1,4 @@
-// tiltcheck DESIGN
+// tiltcheck DESIGN [--out DIR]
 //
 // Checks that a plug's shield touches before its signal contacts, at every tilt that its guide
 // allows.
@@ -6,22 +6,37 @@ import cli
 import io
 import system
 import ./cone { Rings, Steps }
-import ./design
+import ./design { Design }
 import ./report
 import ./sweep
+import ./touch { Reading }
+import ./views
 
 // Finds the worst tilt at which a plug's signal tip touches before its shield.
 data Options {
   design: cli.File,   // the plug and its socket, in JSON
+  out: cli.File?,     // the folder for side.svg and end.svg ("views" by default)
   rings: Rings = 12,  // rings of tilts, from straight in out to the cone's edge
   steps: Steps = 72,  // tilts around each ring
   samples: Bool,      // also list every sampled tilt
 }
 
-Options is cli.Cli { design as "DESIGN" }
+Options is cli.Cli { design as "DESIGN", out as "--out DIR" }
 
 // The ways that a run can end without a verdict. Each holds the message for the user.
 type Failure = bad_input(Text) | write_failed(Text)
+
+fn save_views(plug: Design, worst: Reading, folder: Path, design_file: Path) {
+  side: Path = "{folder}/side.svg"
+  end: Path = "{folder}/end.svg"
+  io.make_folders(folder)
+  if io.is_same_file(side, design_file) or io.is_same_file(end, design_file) {
+    fail Failure.bad_input("a view would overwrite the design, so choose another --out")
+  }
+
+  io.save(side, views.side(plug, worst).svg())
+  io.save(end, views.end(plug, worst).svg())
+}
 
 // Returns whether the design passes.
 fn run(options: Options) -> Bool {
@@ -31,6 +46,11 @@ fn run(options: Options) -> Bool {
   }
 
   swept = sweep.run(plug, options.rings, options.steps)
+  folder: Path = if options.out is some(out) { out.path() } else { "views" }
+  save_views(plug, swept.worst(), folder, options.design.path()) catch io.Error(e) {
+    fail Failure.write_failed("the views weren't saved: {e}")
+  }
+
   io.with_stdout(print => {
     print(report.summary(plug, swept))
     if options.samples { print("\n" + report.sample_table(plug, swept)) }

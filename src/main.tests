@@ -1,5 +1,5 @@
 // These tests run the real main on a simulated machine.
-import server/scenarios { CommandResult, run_command, start_command, write_file }
+import server/scenarios { CommandResult, read_file, run_command, start_command, write_file }
 
 const boxed_json: [u8] = embed "../examples/boxed.json"
 const notched_json: [u8] = embed "../examples/notched.json"
@@ -85,6 +85,50 @@ test "a name can't add a line to the report, or control the terminal" with scena
     plain = run_command("plain.json --rings 1 --steps 4 --samples").stdout
     forged = run_command("forged.json --rings 1 --steps 4 --samples").stdout
     expect forged.lines().size == plain.lines().size and not forged.has(27)
+  })
+}
+
+fn saved(path: Str) -> Text { read_file(path) else panic("the view was saved") }
+
+test "both views are saved, at the worst tilt" with scenarios {
+  (option, folder) = each(("", "views"), ("--out a/b", "a/b"))
+  with_tool(() => {
+    expect run_command("notched.json --rings 1 --steps 4 {option}").exit_code == 1
+    expect saved("{folder}/side.svg").contains("Side view at 8.000° toward 229.236°")
+    expect saved("{folder}/end.svg").contains("End view at 8.000° toward 229.236°")
+  })
+}
+
+test "no name in a design adds markup to a view" with scenarios {
+  var hostile = notched_json.utf8_lossy().replace(`"edge"`, `"name": "Rim", "edge"`)
+  for name in ["D plug", "Rim", "CLK", "shell", "pads"] {
+    hostile = hostile.replace("\"{name}", "\"<script>&{name}")
+  }
+
+  with_tool(() => {
+    write_file("hostile.json", hostile)
+    expect run_command("hostile.json --rings 1 --steps 4").exit_code == 1
+    for svg in [saved("views/side.svg"), saved("views/end.svg")] {
+      expect not svg.contains("<script") and svg.contains("&lt;script&gt;&amp;CLK")
+    }
+  })
+}
+
+test "a view never replaces the design" with scenarios {
+  with_tool(() => {
+    write_file("end.svg", boxed_json)
+    stderr = "tiltcheck: a view would overwrite the design, so choose another --out\n"
+    expect run_command("end.svg --rings 1 --steps 4 --out .")
+      == CommandResult { exit_code: 2, stderr }
+    expect saved("end.svg").bytes == boxed_json
+  })
+}
+
+test "views that can't be saved exit with 3, and give no verdict" with scenarios {
+  with_tool(() => {
+    blocked = run_command("boxed.json --rings 1 --steps 4 --out notched.json")
+    expect blocked.exit_code == 3 and blocked.stdout == ""
+    expect blocked.stderr.starts_with("tiltcheck: the views weren't saved: ")
   })
 }
 

@@ -26,6 +26,8 @@ expect_text out 'Boxed 4-pin plug: PASS'
 
 expect_exit 1 "$PROGRAM" notched.json
 expect_text out 'FAIL, CLK touches before Shield'
+expect_text views/side.svg 'Side view at 8.000° toward 229.236°'
+expect_text views/end.svg 'End view at 8.000° toward 229.236°'
 
 expect_exit 2 "$PROGRAM" missing
 expect_text err 'no such file or folder'

@@ -1,0 +1,201 @@
+// Draws the side and end views of a plug at one tilt.
+import vectors { Vec2, Vec3, vec2, vec3 }
+import extra/space { Bounds, Mat4 }
+import ./design { Design, Face }
+import ./report
+import ./scene { Scene }
+import ./sheet { KeyRow, Marker, Pen, Sheet, Stroke }
+import ./touch { Reading }
+
+const shield_tag = "S"
+
+// Looks along the axis of the tilt, so the lean is seen at its true angle. The plug goes down.
+pub fn side(plug: Design, reading: Reading) -> Sheet {
+  posed = scene.of(plug, reading)
+  toward = space.direction_from_degrees(reading.tilt.toward)
+  camera = look(vec3(toward.y, -toward.x, 0.0), up: vec3(0.0, 0.0, -1.0))
+
+  var strokes = face_strokes(plug, posed, toward, camera)
+  (back, nose) = posed.plug_axis
+  guide_axis = [vec3(0.0, 0.0, back.z), vec3(0.0, 0.0, nose.z + (nose.z - back.z) / 3.0)]
+  strokes.push(stroke(camera, guide_axis, :axis))
+  strokes.append(plug_strokes(plug, reading, posed, camera))
+
+  var key = key_rows(plug, reading)
+  for face in faces_of(plug) {
+    key.push(KeyRow { pen: face_pen(plug, face), tag: none, name: face.name })
+  }
+
+  key.push(KeyRow { pen: :axis, tag: none, name: "guide's axis" })
+
+  Sheet {
+    title: title(plug, reading),
+    notes: [
+      "Side view at {tilt_and_margin(reading)}",
+      "The plug moves down, and is stopped at its first touch. Rings mark where each part meets its face.",
+    ],
+    strokes,
+    markers: markers(reading, posed, camera),
+    key,
+    tags_above: F64.infinity(),
+  }
+}
+
+// Looks out of the socket at the plug's nose, with x to the right and y up.
+pub fn end(plug: Design, reading: Reading) -> Sheet {
+  posed = scene.of(plug, reading)
+  camera = look(vec3(0.0, 0.0, -1.0), up: vec3(0.0, 1.0, 0.0))
+  bounds = Bounds.from_points((posed.corners + posed.contacts).map(pin => pin.tip))
+
+  var strokes = plug_strokes(plug, reading, posed, camera)
+  var key = key_rows(plug, reading)
+  if reading.tilt.lean > 0.0 {
+    length = max(bounds.size().xy().max_abs_component(), 1.0) / 10.0
+    toward = space.direction_from_degrees(reading.tilt.toward)
+    strokes.push(arrow(bounds.center().xy(), toward * length))
+    key.push(KeyRow { pen: :arrow, tag: none, name: "where the nose leans" })
+  }
+
+  Sheet {
+    title: title(plug, reading),
+    notes: [
+      "End view at {tilt_and_margin(reading)}",
+      "Seen from the socket, with x to the right and y up. Rings mark where each part meets its face.",
+    ],
+    strokes,
+    markers: markers(reading, posed, camera),
+    key,
+    tags_above: bounds.center().y,
+  }
+}
+
+fn title(plug: Design, reading: Reading) -> Text { "{plug.name}: {report.verdict(plug, reading)}" }
+
+fn tilt_and_margin(reading: Reading) -> Text {
+  "{report.tilt_text(reading.tilt)}, where the margin is {reading.margin().text()} mm."
+}
+
+fn look(forward: Vec3<F64>, up: Vec3<F64>) -> Mat4<F64> {
+  Mat4.look_at(Vec3.zero(), forward, up) else panic("a view's directions are at right angles")
+}
+
+fn project(camera: Mat4<F64>, point: Vec3<F64>) -> Vec2<F64> { camera.transform_point(point).xy() }
+
+fn stroke(camera: Mat4<F64>, points: [Vec3<F64>], pen: Pen) -> Stroke {
+  Stroke { points: points.map(point => project(camera, point)), pen }
+}
+
+fn arrow(from: Vec2<F64>, offset: Vec2<F64>) -> Stroke {
+  head = from + offset
+  barb = offset.perpendicular() * 0.12
+  Stroke {
+    points: [from, head, head - offset * 0.25 + barb, head, head - offset * 0.25 - barb],
+    pen: :arrow,
+  }
+}
+
+// The shield is drawn as a see-through sleeve, and each contact as a pin inside it.
+fn plug_strokes(plug: Design, reading: Reading, posed: Scene, camera: Mat4<F64>) -> List<Stroke> {
+  var path = copy posed.corners
+  if not plug.shield.is_open { path.push(posed.corners[0]) }
+
+  var strokes = List<Stroke>()
+  for index in 1..path.size {
+    a = path[index - 1]
+    b = path[index]
+    strokes.push(stroke(camera, [a.root, a.tip, b.tip, b.root], :body))
+  }
+
+  for corner in posed.corners {
+    strokes.push(stroke(camera, [corner.root, corner.tip], :seam))
+  }
+
+  strokes.push(stroke(camera, path.map(corner => corner.root), :seam))
+  strokes.push(stroke(camera, path.map(corner => corner.tip), :shield))
+
+  for index, pin in posed.contacts {
+    strokes.push(stroke(camera, [pin.tip, pin.landing], :travel))
+    strokes.push(stroke(camera, [pin.root, pin.tip], contact_pen(reading, index)))
+  }
+
+  strokes
+}
+
+// Returns the faces that some part mates with.
+fn faces_of(plug: Design) -> List<Face> {
+  var faces: List<Face> = [plug.shield.face]
+  for contact in plug.contacts { faces.push_unique(contact.face) }
+  faces
+}
+
+// A face is a whole plane, so this draws the patch of it that lies under its parts.
+fn face_strokes(plug: Design, posed: Scene, toward: Vec2<F64>, camera: Mat4<F64>) -> List<Stroke> {
+  padding = (posed.plug_axis.1 - posed.plug_axis.0).length() / 6.0
+  turned_back = vec2(toward.x, -toward.y)
+  var strokes = List<Stroke>()
+  for face in faces_of(plug) {
+    var pins = if face == plug.shield.face { copy posed.corners } else { [] }
+    for index, contact in plug.contacts {
+      if contact.face == face { pins.push(posed.contacts[index]) }
+    }
+
+    // The patch is square to the view, so a face that doesn't slope away from it shows as a line.
+    in_view = pins.map(pin => Vec3.of(pin.landing.xy().rotate(turned_back), 0.0))
+    Bounds { low, high } = Bounds.from_points(in_view).expand(padding)
+    outline = [low.xy(), vec2(high.x, low.y), high.xy(), vec2(low.x, high.y), low.xy()]
+    patch = outline.map(corner => point_on(face, corner.rotate(toward)))
+    strokes.push(stroke(camera, patch, face_pen(plug, face)))
+  }
+
+  strokes
+}
+
+fn point_on(face: Face, at: Vec2<F64>) -> Vec3<F64> {
+  Vec3.of(at, face.z + face.slope_x * at.x + face.slope_y * at.y)
+}
+
+fn face_pen(plug: Design, face: Face) -> Pen {
+  if face == plug.shield.face { :shield_face } else { :contact_face }
+}
+
+fn contact_pen(reading: Reading, contact: Int) -> Pen {
+  if reading.margin_of(contact) < 0 { :early } else { :safe }
+}
+
+fn contact_tag(contact: Int) -> Text { "{contact + 1}" }
+
+fn markers(reading: Reading, posed: Scene, camera: Mat4<F64>) -> List<Marker> {
+  var marked = List<Marker>()
+  for index, point in posed.shield_touches {
+    // A round shield can land on hundreds of corners at once, so only the first is tagged.
+    tag: Text? = if index == 0 { shield_tag } else { none }
+    marked.push(Marker { at: project(camera, point), pen: :shield, tag })
+  }
+
+  for index, pin in posed.contacts {
+    marked.push(Marker {
+      at: project(camera, pin.landing),
+      pen: contact_pen(reading, index),
+      tag: contact_tag(index),
+    })
+  }
+
+  marked
+}
+
+fn key_rows(plug: Design, reading: Reading) -> List<KeyRow> {
+  var rows: List<KeyRow> = [
+    KeyRow { pen: :shield, tag: shield_tag, depth: reading.shield.text(), name: plug.shield.name },
+  ]
+  for index, contact in plug.contacts {
+    rows.push(KeyRow {
+      pen: contact_pen(reading, index),
+      tag: contact_tag(index),
+      depth: reading.tips[index].text(),
+      margin: reading.margin_of(index).text(),
+      name: contact.name,
+    })
+  }
+
+  rows
+}
