@@ -24,6 +24,11 @@ pub fn run(plug: Design, rings: Rings, steps: Steps) -> Sweep {
   claim identical(result.samples, result.grid.samples())
   claim every index, sample in result.samples { identical(result.sampled[index].tilt, sample.tilt) }
 
+  // No contact is left out.
+  claim result.refined.size == plug.contacts.size
+  claim every reading in result.sampled { reading.tips.size == plug.contacts.size }
+  claim every reading in result.refined { reading.tips.size == plug.contacts.size }
+
   grid = Grid { half_angle: plug.half_angle, rings, steps }
   samples = grid.samples()
   sampled = samples.map(sample => touch.measure(plug, sample.tilt))
@@ -90,12 +95,16 @@ pub fn Sweep.worst_sample(self) -> Reading { worst_of(@sampled) }
 
 pub fn Sweep.worst_refined(self) -> Reading { worst_of(@refined) }
 
+spec fn Sweep.holds(self, found: Reading) -> Bool {
+  (any reading in @sampled { identical(found, reading) })
+    or (any reading in @refined { identical(found, reading) })
+}
+
 pub fn Sweep.worst(self) -> Reading {
   // The worst margin is the smallest over all the samples and the refined tilts.
   claim every reading in @sampled { result.margin() <= reading.margin() }
   claim every reading in @refined { result.margin() <= reading.margin() }
-  claim (any reading in @sampled { identical(result, reading) })
-    or (any reading in @refined { identical(result, reading) })
+  claim @holds(result)
 
   sample = @worst_sample()
   refined = @worst_refined()
@@ -104,6 +113,12 @@ pub fn Sweep.worst(self) -> Reading {
 
 // Returns the reading at which one contact has its smallest margin.
 pub fn Sweep.worst_for(self, contact: Int) -> Reading {
+  require every reading in @sampled { 0 <= contact < reading.tips.size }
+  require every reading in @refined { 0 <= contact < reading.tips.size }
+  claim every reading in @sampled { result.margin_of(contact) <= reading.margin_of(contact) }
+  claim every reading in @refined { result.margin_of(contact) <= reading.margin_of(contact) }
+  claim @holds(result)
+
   sample = @sampled.min_by(reading => reading.margin_of(contact)) else panic("there's a sample")
   refined = @refined.min_by(reading => reading.margin_of(contact)) else panic("there's a contact")
   if refined.margin_of(contact) < sample.margin_of(contact) { refined } else { sample }
