@@ -18,3 +18,21 @@
 4. The reported worst margin is the smallest margin over all the samples and the refined tilt.
 5. A design never passes if a tip touched before the shield at any tilt that was checked.
 6. No name can add markup to an SVG.
+
+## Other rules
+- A half-angle is at least 0 and under 90 degrees. Lengths are within ±1,000,000 mm and slopes within
+  ±1,000, so that every depth can be counted in nanometers.
+- A design is refused if it has an unknown field, a blank name, two parts or two faces with one name,
+  a part whose face isn't listed, no contacts or an empty edge.
+- Every contact is a signal contact, whatever it's named.
+- Each contact is refined separately, and the worst of those tilts is reported as the refined tilt.
+- Of tilts with equal margins, the innermost sample is reported, and then the one with the lowest
+  step. A refined tilt has to be worse than every sample to be reported as the worst.
+- The views are saved whether the design passes or fails, and replace earlier ones, but never the
+  design itself. If they can't be saved, no report is printed.
+- The views mark every corner of the shield that touches within a nanometer of the first. The length
+  of the plug's body in them is made up, since a design doesn't give one.
+- Control characters in a name are shown as U+FFFD in the report, as are those that XML forbids in
+  the views.
+- Every sample is kept in memory. The largest grid takes about 500 MB with five contacts, and 1.8 GB
+  with `--samples`.
