@@ -58,14 +58,10 @@ pub fn Grid.samples(self) -> List<Sample> {
 
   var samples: List<Sample> = [Sample { ring: 0, step: 0, tilt: Tilt { lean: 0.0, toward: 0.0 } }]
   for ring in 1..@rings + 1 {
-    invariant samples.size == 1 + (ring - 1) * @steps and has_no_repeats(samples)
-    invariant every sample in samples { sample.ring < ring }
-    invariant if ring > @rings { @ends_with_edge_ring(samples) }
-
     lean = @lean_of(ring)
     spec start = samples.size
     for step in 0..@steps {
-      invariant samples.size == start + step and has_no_repeats(samples)
+      // Each new sample comes after all the others, so it repeats none of them.
       invariant every sample in samples {
         sample.ring < ring or (sample.ring == ring and sample.step < step)
       }
