@@ -24,10 +24,14 @@ pub fn summary(plug: Design, swept: Sweep) -> Text {
 
   // A name could otherwise forge a line, or send commands to the terminal.
   heading = lines.map(line => printf.replace_control_chars(line)).join("\n")
-  "{heading}\n\n{contact_table(plug, swept, worst)}"
+  "{heading}\n\n{contact_table(plug, swept)}"
 }
 
 pub fn verdict(plug: Design, worst: Reading) -> Text {
+  claim result.starts_with(
+    if any tip in worst.tips { tip < worst.shield } { "FAIL" } else { "PASS" }
+  )
+
   first = plug.contacts[worst.first_contact()].name
   if worst.is_failing() { return "FAIL, {first} touches before {plug.shield.name}" }
   if worst.margin() == 0 {
@@ -53,14 +57,38 @@ fn mark(is_failing: Bool) -> Text {
   if is_failing { "FAIL" } else { "ok" }
 }
 
-fn contact_table(plug: Design, swept: Sweep, worst: Reading) -> Text {
-  var rows: List<List<Text>> = [
+fn contact_table(plug: Design, swept: Sweep) -> Text {
+  headings: List<List<Text>> = [
     ["", "Margin", "Depth at", "Margin at", "Its own"],
     [
       "Contact", "straight in", "worst tilt", "worst tilt", "worst margin", "Lean", "Toward",
       "Result",
     ],
   ]
+  rows = headings + contact_rows(plug, swept)
+  unicode.format_table(rows, [Align.left] + List.filled(6, Align.right))
+}
+
+spec fn is_ever_early(readings: [Reading], contact: Int) -> Bool {
+  any reading in readings {
+    reading.tips.get(contact) is some(tip) and tip < reading.shield
+  }
+}
+
+fn contact_rows(plug: Design, swept: Sweep) -> List<List<Text>> {
+  // Each contact has a row, with its name and its own worst margin.
+  claim result.size == plug.contacts.size and every row in result { row.size == 8 }
+  claim every index, row in result { row[0] == plug.contacts[index].name }
+  claim every index, row in result { row[4] == swept.worst_for(index).margin_of(index).text() }
+
+  // It's marked FAIL exactly when it touched before the shield, at any tilt that was measured.
+  claim every index, row in result {
+    is_early = is_ever_early(swept.sampled, index) or is_ever_early(swept.refined, index)
+    row[7] == if is_early { "FAIL" } else { "ok" }
+  }
+
+  worst = swept.worst()
+  var rows = List<List<Text>>()
   for index, contact in plug.contacts {
     own = swept.worst_for(index)
     rows.push([
@@ -75,12 +103,25 @@ fn contact_table(plug: Design, swept: Sweep, worst: Reading) -> Text {
     ])
   }
 
-  unicode.format_table(rows, [Align.left] + List.filled(6, Align.right))
+  rows
 }
 
 // Returns a table with a row for each sampled tilt.
 pub fn sample_table(plug: Design, swept: Sweep) -> Text {
-  var rows: List<List<Text>> = [["Ring", "Step", "Lean", "Toward", "Margin", "First tip", "Result"]]
+  var rows = sample_rows(plug, swept)
+  rows.insert(0, ["Ring", "Step", "Lean", "Toward", "Margin", "First tip", "Result"])
+  unicode.format_table(rows, List.filled(5, Align.right))
+}
+
+fn sample_rows(plug: Design, swept: Sweep) -> List<List<Text>> {
+  claim result.size == swept.sampled.size and every row in result { row.size == 7 }
+
+  // A tilt is marked FAIL exactly when some tip touches at a smaller depth than the shield.
+  claim every index, reading in swept.sampled {
+    result[index][6] == if any tip in reading.tips { tip < reading.shield } { "FAIL" } else { "ok" }
+  }
+
+  var rows = List<List<Text>>()
   for index, sample in swept.samples {
     reading = swept.sampled[index]
     rows.push([
@@ -94,5 +135,5 @@ pub fn sample_table(plug: Design, swept: Sweep) -> Text {
     ])
   }
 
-  unicode.format_table(rows, List.filled(5, Align.right))
+  rows
 }
