@@ -36,6 +36,35 @@ test "the drawing fills the plot, with y up" {
   expect plot.place(vec2(8.0, 2.0)) == vec2(670.0, 100.0)
 }
 
+// Returns the content of each text element, in order.
+fn texts_in(svg: Str) -> List<Text> {
+  svg.split_text("<text ").list()[1..].map(rest => copy (rest.cut('>').1 else "").cut('<').0)
+}
+
+test "the heading, the tags and the key are all written, with each value in its column" {
+  drawn = Sheet {
+    ..sheet_with("title"),
+    notes: ["note"],
+    markers: [
+      Marker { at: vec2(0.0, 0.0), pen: :safe, tag: "low" },
+      Marker { at: vec2(8.0, 2.0), pen: :early, tag: "high" },
+    ],
+    key: [KeyRow { pen: :early, tag: "tag", depth: "depth", margin: "margin", name: "name" }],
+  }
+
+  expect texts_in(drawn.svg()).join("|")
+    == "title|note|high|low|1 mm|Depth, mm|Margin, mm||tag|depth|margin|name"
+}
+
+test "nothing is red but what has the early pen" {
+  var drawn = sheet_with("A")
+  expect drawn.svg().count("#c62828") == 4  // the ring, its tag, and the key's tag and text
+
+  drawn.markers[0].pen = :safe
+  drawn.key[0].pen = :safe
+  expect drawn.svg().count("#c62828") == 0
+}
+
 test "crowded tags move apart, and stay on the plot" {
   expect spread([10.0, 10.0, 100.0, 195.0, 200.0], 200.0) == [10.0, 36.0, 100.0, 174.0, 200.0]
 }

@@ -159,12 +159,22 @@ fn face_pen(plug: Design, face: Face) -> Pen {
 }
 
 fn contact_pen(reading: Reading, contact: Int) -> Pen {
+  // A contact is red exactly when it touches at a smaller depth than the shield.
+  claim result == if reading.tips[contact] < reading.shield { Pen.early } else { Pen.safe }
+
   if reading.margin_of(contact) < 0 { :early } else { :safe }
 }
 
 fn contact_tag(contact: Int) -> Text { "{contact + 1}" }
 
 fn markers(reading: Reading, posed: Scene, camera: Mat4<F64>) -> List<Marker> {
+  // Every touch point is marked, and a contact's marker has the same tag and pen as its key row.
+  claim result.size == posed.shield_touches.size + posed.contacts.size
+  claim every index in 0..posed.contacts.size {
+    marker = result[posed.shield_touches.size + index]
+    marker.tag == contact_tag(index) and marker.pen == contact_pen(reading, index)
+  }
+
   var marked = List<Marker>()
   for index, point in posed.shield_touches {
     // A round shield can land on hundreds of corners at once, so only the first is tagged.
@@ -184,6 +194,18 @@ fn markers(reading: Reading, posed: Scene, camera: Mat4<F64>) -> List<Marker> {
 }
 
 fn key_rows(plug: Design, reading: Reading) -> List<KeyRow> {
+  // The key gives each part its own depth.
+  claim result.size == 1 + plug.contacts.size
+  claim result[0].name == plug.shield.name and result[0].depth == reading.shield.text()
+  claim every index, contact in plug.contacts {
+    row = result[1 + index]
+    row.name == contact.name
+      and row.depth == reading.tips[index].text()
+      and row.margin == reading.margin_of(index).text()
+      and row.tag == contact_tag(index)
+      and row.pen == contact_pen(reading, index)
+  }
+
   var rows: List<KeyRow> = [
     KeyRow { pen: :shield, tag: shield_tag, depth: reading.shield.text(), name: plug.shield.name },
   ]

@@ -19,6 +19,34 @@ test "each view marks the touch points where they belong" {
   expect is_at(marked[2], 3.4641, -5.0)
 }
 
+// Returns a view of three tips that are a nanometer early, level and a nanometer late.
+fn near_tie(is_side: Bool) -> Sheet {
+  tips = [vec3(1.0, 0.0, 0.000001), vec3(2.0, 0.0, 0.0), vec3(3.0, 0.0, -0.000001)]
+  plug = flat_plug(0.0, [vec3(0.0, 0.0, 0.0)], tips)
+  reading = touch.measure(plug, Tilt { lean: 0.0, toward: 0.0 })
+  if is_side { side(plug, reading) } else { end(plug, reading) }
+}
+
+test "only a tip that's early is drawn in red" {
+  drawn = near_tie(is_side: each(true, false))
+  expect drawn.markers.map(marker => (marker.tag else "", marker.pen))
+    == [("S", :shield), ("1", :early), ("2", :safe), ("3", :safe)]
+  expect drawn.strokes.map(line => line.pen).filter(pen => pen is :early | :safe)
+    == [:early, :safe, :safe]
+}
+
+test "the key gives each part its own depth and margin" {
+  drawn = near_tie(is_side: each(true, false))
+  expect drawn.title == "Plug: FAIL, P1 touches before Shield"
+  expect drawn.notes[0].ends_with("at 0.000° toward 0.000°, where the margin is -0.000001 mm.")
+  expect drawn.key[..4] == [
+    KeyRow { pen: :shield, tag: "S", depth: "5.000000", name: "Shield" },
+    KeyRow { pen: :early, tag: "1", depth: "4.999999", margin: "-0.000001", name: "P1" },
+    KeyRow { pen: :safe, tag: "2", depth: "5.000000", margin: "0.000000", name: "P2" },
+    KeyRow { pen: :safe, tag: "3", depth: "5.000001", margin: "0.000001", name: "P3" },
+  ]
+}
+
 test "an open shield isn't drawn closed" {
   corners = [vec3(0.0, 0.0, 0.0), vec3(4.0, 0.0, 0.0), vec3(4.0, 4.0, 0.0)]
   var plug = flat_plug(0.0, corners, [vec3(3.0, 1.0, -1.0)])
