@@ -1,7 +1,7 @@
 // Measures a design over its whole cone, and finds the worst tilt.
-import ./cone { Grid, Rings, Sample, Steps, Tilt }
-import ./design { Contact, Design }
-import ./refine
+import ./cone { Grid, Rings, Sample, Steps }
+import ./design { Design }
+import ./refine { Estimate }
 import ./touch { Millimeters, Reading }
 
 // Every contact is refined, since the one that's worst between samples needn't be the one that's
@@ -19,25 +19,33 @@ pub type Sweep {
   claim every reading in @refined { 0.0 <= reading.tilt.lean <= @grid.half_angle }
 
 pub fn run(plug: Design, rings: Rings, steps: Steps) -> Sweep {
-  // The design's own cone is swept, and each reading is of its sample's tilt.
+  // The design's own cone is swept, and each reading has the design's depths at its sample's tilt.
   claim identical(result.grid, Grid { half_angle: plug.half_angle, rings, steps })
   claim identical(result.samples, result.grid.samples())
   claim every index, sample in result.samples { identical(result.sampled[index].tilt, sample.tilt) }
+  claim every index, sample in result.samples {
+    identical(result.sampled[index], touch.measure(plug, sample.tilt))
+  }
 
   // No contact is left out.
   claim result.refined.size == plug.contacts.size
   claim every reading in result.sampled { reading.tips.size == plug.contacts.size }
   claim every reading in result.refined { reading.tips.size == plug.contacts.size }
 
+  // Each refined reading has the design's depths at the tilt that was found for its own contact.
+  claim every index, reading in result.refined {
+    found = refine_contact(plug, index, result.grid, result.samples, result.sampled)
+    identical(reading, touch.measure(plug, found.tilt))
+  }
+
   grid = Grid { half_angle: plug.half_angle, rings, steps }
   samples = grid.samples()
   sampled = samples.map(sample => touch.measure(plug, sample.tilt))
 
   var refined = List<Reading>()
-  for index, contact in plug.contacts {
-    margins = sampled.map(reading => reading.margin_of(index))
-    tilt = refine_contact(plug, contact, grid, samples, margins)
-    refined.push(touch.measure(plug, tilt))
+  for index in 0..plug.contacts.size {
+    found = refine_contact(plug, index, grid, samples, sampled)
+    refined.push(touch.measure(plug, found.tilt))
   }
 
   Sweep { grid, samples, sampled, refined }
@@ -47,22 +55,29 @@ pub fn run(plug: Design, rings: Rings, steps: Steps) -> Sweep {
 // valley can go much lower than its samples do.
 fn refine_contact(
   plug: Design,
-  contact: Contact,
+  contact: Int,
   grid: Grid,
   samples: [Sample],
-  margins: [Millimeters],
-) -> Tilt {
-  claim result.is_inside(plug.half_angle)
+  sampled: [Reading],
+) -> Estimate {
+  proved require every sample in samples { sample.tilt.is_inside(plug.half_angle) }
+  claim result.tilt.is_inside(plug.half_angle)
 
+  // The answer comes from a search of this contact's margin.
+  claim any sample in samples {
+    identical(result, refine.descend(plug, plug.contacts[contact], sample.tilt, grid.spacing()))
+  }
+
+  margins = sampled.map(reading => reading.margin_of(contact))
   worst = margins.find_min_by(margin => margin) else panic("there's a sample")
-  var best = refine.descend(plug, contact, samples[worst].tilt, grid.spacing())
+  var best = refine.descend(plug, plug.contacts[contact], samples[worst].tilt, grid.spacing())
   for index, sample in samples {
     if index == worst or not is_dip(grid, sample, margins) { continue }
-    found = refine.descend(plug, contact, sample.tilt, grid.spacing())
+    found = refine.descend(plug, plug.contacts[contact], sample.tilt, grid.spacing())
     if found.margin < best.margin { best = found }
   }
 
-  best.tilt
+  best
 }
 
 // Whether a sample's margin is lower than its neighbors'. Of a run of equal ones, the first counts.

@@ -32,6 +32,16 @@ test "each sample's margin and mark match the model's" (small: SmallPlug) {
   }
 }
 
+test "each contact's refined reading is at its own worst tilt" {
+  // Each tip is 5 mm from the shield, in a direction that no sample leans in.
+  tips = [vec3(3.0, 4.0, 0.0), vec3(-4.0, 3.0, -1.0), vec3(-3.0, -4.0, -2.0)]
+  swept = run(flat_plug(30.0, [vec3(0.0, 0.0, 0.0)], tips), 1, 4)
+  (contact, toward, margin) =
+    each((0, "233.130", "-2.500000"), (1, "323.130", "-1.633975"), (2, "53.130", "-0.767949"))
+  reading = swept.refined[contact]
+  expect reading.tilt.toward.to_fixed(3) == toward and reading.margin_of(contact).text() == margin
+}
+
 test "a failing tilt between samples is found, though another contact has the worst sample" {
   // The second tip is 5 mm from the shield, in a direction that no sample leans in.
   tips = [vec3(0.0, 0.0, -0.1), vec3(3.0, 4.0, -2.75)]
