@@ -51,8 +51,7 @@ pub fn run(plug: Design, rings: Rings, steps: Steps) -> Sweep {
   Sweep { grid, samples, sampled, refined }
 }
 
-// Searches from a contact's worst sample, and from every other dip in its margins, since a narrow
-// valley can go much lower than its samples do.
+// Returns the lowest margin that the searches find for one contact.
 fn refine_contact(
   plug: Design,
   contact: Int,
@@ -68,16 +67,44 @@ fn refine_contact(
     identical(result, refine.descend(plug, plug.contacts[contact], sample.tilt, grid.spacing()))
   }
 
-  margins = sampled.map(reading => reading.margin_of(contact))
-  worst = margins.find_min_by(margin => margin) else panic("there's a sample")
-  var best = refine.descend(plug, plug.contacts[contact], samples[worst].tilt, grid.spacing())
-  for index, sample in samples {
-    if index == worst or not is_dip(grid, sample, margins) { continue }
-    found = refine.descend(plug, plug.contacts[contact], sample.tilt, grid.spacing())
+  // No start is skipped, and the lowest of their searches is kept.
+  claim every start in starts_of(grid, samples, margins_of(sampled, contact)) {
+    found = refine.descend(plug, plug.contacts[contact], samples[start].tilt, grid.spacing())
+    not found.margin < result.margin
+  }
+
+  starts = starts_of(grid, samples, margins_of(sampled, contact))
+  var best = refine.descend(plug, plug.contacts[contact], samples[starts[0]].tilt, grid.spacing())
+  for index in 1..starts.size {
+    found =
+      refine.descend(plug, plug.contacts[contact], samples[starts[index]].tilt, grid.spacing())
     if found.margin < best.margin { best = found }
   }
 
   best
+}
+
+// Returns the positions of the samples to search from. Those are the worst one and every other dip,
+// since a narrow valley can go much lower than its samples do.
+fn starts_of(grid: Grid, samples: [Sample], margins: [Millimeters]) -> List<Int> {
+  require margins.size == samples.size
+  claim result.size > 0 and every start in result { 0 <= start < samples.size }
+  claim every margin in margins { margins[result[0]] <= margin }
+  claim every index, sample in samples {
+    if is_dip(grid, sample, margins) returns true { result.has(index) }
+  }
+
+  worst = margins.find_min_by(margin => margin) else panic("there's a sample")
+  var starts: List<Int> = [worst]
+  for index, sample in samples {
+    if index != worst and is_dip(grid, sample, margins) { starts.push(index) }
+  }
+
+  starts
+}
+
+fn margins_of(readings: [Reading], contact: Int) -> List<Millimeters> {
+  readings.map(reading => reading.margin_of(contact))
 }
 
 // Whether a sample's margin is lower than its neighbors'. Of a run of equal ones, the first counts.

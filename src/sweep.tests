@@ -53,6 +53,68 @@ test "a failing tilt between samples is found, though another contact has the wo
   expect swept.worst().margin() == -0.11843  // 2.75 cos 30 - 5 sin 30
 }
 
+// Expects a plug whose samples all pass to be failed, at least as badly as the model has it at
+// `tilt`.
+fn expect_found_between_samples(plug: Design, tilt: Tilt) {
+  contact = plug.contacts[0]
+  margin = model_depth(tilt, contact.tip, contact.face) - model_shield_depth(plug, tilt)
+  expect margin < 0.0
+
+  swept = run(plug, 3, 8)
+  expect swept.sampled.all(reading => not reading.is_failing())
+  expect not swept.passes() and F64(swept.worst().margin().units) / 1e6 <= margin + 1.01e-6
+}
+
+test "a failing tilt is found from a dip at the edge that isn't the worst sample" {
+  corners = [vec3(3.0, -3.0, 1.0), vec3(2.0, -6.0, 2.0), vec3(-4.0, 6.0, 2.0)]
+  var plug = flat_plug(45.0, corners, [vec3(-1.0, 0.0, -3.0)])
+  plug.contacts[0].face.z = 1.2
+  expect_found_between_samples(plug, Tilt { lean: 45.0, toward: 26.565 })
+}
+
+test "a failing tilt is found from a dip inside the cone that isn't the worst sample" {
+  corners = [
+    vec3(-2.0, 2.0, -2.0),
+    vec3(5.0, 6.0, 2.0),
+    vec3(-6.0, -2.0, 0.0),
+    vec3(-1.0, 6.0, 2.0),
+  ]
+  var plug = flat_plug(30.0, corners, [vec3(-2.0, 2.0, -3.0)])
+  plug.contacts[0].face.z = 1.525
+  plug.contacts[0].face.slope_x = 0.2
+  expect_found_between_samples(plug, Tilt { lean: 30.0, toward: 111.272 })
+}
+
+// Returns the ring and step of each dip, when the margin straight in is 5.
+fn dips(inner: List<Millimeters>, edge: List<Millimeters>) -> List<(Int, Int)> {
+  grid = Grid { half_angle: 10.0, rings: 2, steps: 4 }
+  straight_in: List<Millimeters> = [5]
+  margins = straight_in + inner + edge
+  grid.samples()
+    .filter(sample => is_dip(grid, sample, margins))
+    .map(sample => (sample.ring, sample.step))
+}
+
+test dips {
+  // Straight in always counts, and so does a low point that's lower than all four neighbors.
+  [9, 9, 9, 9], [9, 9, 9, 9] => [(0, 0)]
+  [4, 9, 3, 9], [9, 9, 9, 9] => [(0, 0), (1, 0), (1, 2)]
+
+  // One lower neighbor is enough to rule a sample out: inward, outward or around the ring.
+  [6, 9, 9, 9], [9, 9, 9, 9] => [(0, 0)]
+  [4, 9, 9, 9], [3, 9, 9, 9] => [(0, 0), (2, 0)]
+  [4, 9, 9, 3], [9, 9, 9, 9] => [(0, 0), (1, 3)]
+  [3, 9, 9, 4], [9, 9, 9, 9] => [(0, 0), (1, 0)]
+
+  // At the edge, only the neighbors around the ring are compared.
+  [6, 6, 6, 6], [9, 8, 9, 9] => [(0, 0), (2, 1)]
+
+  // Of equal neighbors, the first counts.
+  [9, 4, 4, 9], [9, 9, 9, 9] => [(0, 0), (1, 1)]
+  [5, 9, 9, 9], [9, 9, 9, 9] => [(0, 0)]
+  [4, 9, 9, 9], [4, 9, 9, 9] => [(0, 0), (1, 0), (2, 0)]
+}
+
 test "no tilt of a finer grid is worse than what's reported" (small: SmallPlug) {
   plug = small.design()
   swept = run(plug, 12, 72)
