@@ -5,6 +5,7 @@ import markup
 import unicode
 import vectors { Vec2, Vec3, vec2 }
 import extra/space { Bounds }
+import ./delimiters
 
 pub table Pen  | color: Str | width: F64 | dashes: Str | fill_opacity: F64 {
   body         | "#7d8da1"  | 0.0        | "none"      | 0.06
@@ -63,6 +64,21 @@ fn Sheet.plot(self, top: F64) -> Plot {
 }
 
 pub fn Sheet.svg(self) -> Text {
+  // Nothing is added after the document's proof ends.
+  claim result == @document().xml()
+
+  @document().xml()
+}
+
+fn Sheet.document(self) -> Html {
+  // How much markup there is depends only on how many things are drawn.
+  claim delimiters.count(result)
+    == Template.frame.delimiters()
+      + @notes.size * Template.note_line.delimiters()
+      + @drawing_delimiters()
+      + Template.scale_bar.delimiters()
+      + key_delimiters(@key)
+
   heading_bottom = 44.0 + 20.0 * F64(@notes.size)
   plot = @plot(heading_bottom + tag_room)
   scale_y = plot.top + plot.size.y + tag_room + 16.0
@@ -77,31 +93,64 @@ pub fn Sheet.svg(self) -> Text {
   width = (right + border).ceil()
   height = (max(scale_y, key_at.y + row_height * F64(@key.size)) + border).ceil()
 
-  var parts = List<Html>()
-  for index, note in @notes {
-    parts.push("<text x='{border}' y='{62 + 20 * index}' fill='#55606c'>{note}</text>\n")
-  }
+  var body = note_lines(@notes)
+  body.add(@drawing(plot))
+  body.add(scale_bar(plot, scale_y))
+  body.add(key_table(@key, key_at))
 
-  for stroke in @strokes {
-    parts.push(line(stroke.points.map(point => plot.place(point)), stroke.pen))
-  }
-
-  parts.push(tags(plot, @markers.filter(marker => marker.at.y > @tags_above), plot.top - 30.0))
-  below = @markers.filter(marker => marker.at.y <= @tags_above)
-  parts.push(tags(plot, below, plot.top + plot.size.y + 30.0))
-  for marker in @markers { parts.push(ring(plot.place(marker.at), marker.pen)) }
-  parts.push(scale_bar(plot, scale_y))
-  parts.push(key_table(@key, key_at))
-
-  document: Html = """
+  """
     <svg xmlns="http://www.w3.org/2000/svg" width="{width}" height="{height}" viewBox="0 0 {width} {height}"
       font-family="sans-serif" font-size="13" fill="#1c232b" stroke-linejoin="round" stroke-linecap="round">
     <rect width="100%" height="100%" fill="white"/>
     <text x="{border}" y="38" font-size="18" font-weight="bold">{@title}</text>
-    {parts}</svg>
+    {body}</svg>
 
     """
-  document.xml()
+}
+
+fn note_lines(notes: [Text]) -> Html {
+  claim delimiters.count(result) == notes.size * Template.note_line.delimiters()
+
+  var html: Html = ""
+  for index, note in notes {
+    invariant delimiters.count(html) == index * Template.note_line.delimiters()
+
+    html.add(note_line(note, 62.0 + 20.0 * F64(index)))
+  }
+
+  html
+}
+
+fn note_line(note: Str, y: F64) -> Html {
+  claim delimiters.count(result) == Template.note_line.delimiters()
+
+  "<text x='{border}' y='{y}' fill='#55606c'>{note}</text>\n"
+}
+
+fn Sheet.drawing(self, plot: Plot) -> Html {
+  claim delimiters.count(result) == @drawing_delimiters()
+
+  var html: Html = ""
+  for index, stroke in @strokes {
+    invariant delimiters.count(html) == index * Template.line.delimiters()
+
+    html.add(line(stroke.points.map(point => plot.place(point)), stroke.pen))
+  }
+
+  above = @markers.filter(marker => marker.at.y > @tags_above)
+  below = @markers.filter(marker => not marker.at.y > @tags_above)
+  prove tag_delimiters(above) + tag_delimiters(below) == tag_delimiters(@markers)
+  html.add(tags(plot, above, plot.top - 30.0))
+  html.add(tags(plot, below, plot.top + plot.size.y + 30.0))
+
+  spec before_rings = delimiters.count(html)
+  for index, marker in @markers {
+    invariant delimiters.count(html) == before_rings + index * Template.ring.delimiters()
+
+    html.add(ring(plot.place(marker.at), marker.pen))
+  }
+
+  html
 }
 
 // The viewer picks the font, so this is a generous guess.
@@ -112,6 +161,8 @@ fn text_width(text: Str, font_size: F64) -> F64 {
 fn pixels(x: F64) -> Text { x.to_fixed(2) }
 
 fn line(points: [Vec2<F64>], pen: Pen) -> Html {
+  claim delimiters.count(result) == Template.line.delimiters()
+
   path = points.map(point => "{pixels(point.x)},{pixels(point.y)}").join(" ")
   """
     <polyline points="{path}" stroke="{pen.color}" stroke-width="{pen.width}" stroke-dasharray="{pen.dashes}" fill="{pen.color}" fill-opacity="{pen.fill_opacity}"/>
@@ -120,6 +171,8 @@ fn line(points: [Vec2<F64>], pen: Pen) -> Html {
 }
 
 fn ring(at: Vec2<F64>, pen: Pen) -> Html {
+  claim delimiters.count(result) == Template.ring.delimiters()
+
   """
     <circle class="touch" cx="{pixels(at.x)}" cy="{pixels(at.y)}" r="5" fill="white" fill-opacity="0.6" stroke="{pen.color}" stroke-width="2"/>
 
@@ -127,6 +180,8 @@ fn ring(at: Vec2<F64>, pen: Pen) -> Html {
 }
 
 fn badge(at: Vec2<F64>, tag: Str, pen: Pen) -> Html {
+  claim delimiters.count(result) == Template.badge.delimiters()
+
   """
     <circle cx="{pixels(at.x)}" cy="{pixels(at.y)}" r="10.5" fill="{pen.color}"/>
     <text x="{pixels(at.x)}" y="{pixels(at.y + 4.0)}" text-anchor="middle" font-size="11" fill="white">{tag}</text>
@@ -136,17 +191,22 @@ fn badge(at: Vec2<F64>, tag: Str, pen: Pen) -> Html {
 
 // Returns the markers' tags in one row, each with a line to its marker.
 fn tags(plot: Plot, markers: [Marker], y: F64) -> Html {
+  claim delimiters.count(result) == tag_delimiters(markers)
+
   tagged = markers.filter(marker => marker.tag is not none).sorted_by(marker => marker.at.x)
   points = tagged.map(marker => plot.place(marker.at))
   xs = spread(points.map(point => point.x), plot.left + plot.size.x)
-  var parts = List<Html>()
+  var html: Html = ""
   for index, marker in tagged {
+    invariant delimiters.count(html)
+      == index * Template.line.delimiters() + index * Template.badge.delimiters()
+
     at = vec2(xs[index], y)
-    parts.push(line([points[index], at], :seam))
-    if marker.tag is some(tag) { parts.push(badge(at, tag, marker.pen)) }
+    html.add(line([points[index], at], :seam))
+    if marker.tag is some(tag) { html.add(badge(at, tag, marker.pen)) }
   }
 
-  Html.join(parts)
+  html
 }
 
 // Moves sorted positions apart until their tags don't overlap, with none past `right`.
@@ -160,6 +220,8 @@ fn spread(take xs: List<F64>, right: F64) -> List<F64> {
 }
 
 fn scale_bar(plot: Plot, y: F64) -> Html {
+  claim delimiters.count(result) == Template.scale_bar.delimiters()
+
   length = 10.0.pow((200.0 / plot.pixels_per_mm).log10().floor())
   end = plot.left + length * plot.pixels_per_mm
   bar = line(
@@ -170,28 +232,80 @@ fn scale_bar(plot: Plot, y: F64) -> Html {
 }
 
 fn key_table(rows: [KeyRow], at: Vec2<F64>) -> Html {
-  var parts: List<Html> = [key_text(at, "Depth, mm", "Margin, mm", "", "#55606c")]
+  claim delimiters.count(result) == key_delimiters(rows)
+
+  var html = key_text(at, "Depth, mm", "Margin, mm", "", "#55606c")
   for index, row in rows {
     start = at + vec2(0.0, row_height * F64(index + 1))
     if row.tag is some(tag) {
-      parts.push(badge(start, tag, row.pen))
+      html.add(badge(start, tag, row.pen))
     } else {
       end = start + vec2(name_column - 15.0, 0.0)
-      parts.push(line([end - vec2(40.0, 0.0), end], row.pen))
+      html.add(line([end - vec2(40.0, 0.0), end], row.pen))
     }
 
     color = if row.pen is :early { row.pen.color } else { "#1c232b" }
-    parts.push(key_text(start, row.depth, row.margin, row.name, color))
+    html.add(key_text(start, row.depth, row.margin, row.name, color))
   }
 
-  Html.join(parts)
+  html
 }
 
 fn key_text(at: Vec2<F64>, depth: Str, margin: Str, name: Str, color: Str) -> Html {
+  claim delimiters.count(result) == Template.key_text.delimiters()
+
   """
     <g transform="translate({pixels(at.x)} {pixels(at.y + 4.0)})" fill="{color}">
     <text x="115" text-anchor="end">{depth}</text><text x="{name_column - 15.0}" text-anchor="end">{margin}</text>
     <text x="{name_column}">{name}</text></g>
 
     """
+}
+
+// The markup that each template above is meant to have, for the claims. End tags count too.
+table Template | tags: Int | attributes: Int {
+  frame        | 5         | 16
+  note_line    | 2         | 3
+  line         | 1         | 6
+  ring         | 1         | 8
+  badge        | 3         | 9
+  scale_bar    | 3         | 8
+  key_text     | 8         | 7
+}
+
+// Each tag has two angle brackets, and each attribute has two quotes.
+spec fn Template.delimiters(self) -> Int { 2 * @tags + 2 * @attributes }
+
+spec fn tag_delimiters(markers: [Marker]) -> Int {
+  tagged = markers.count(marker => marker.tag is not none)
+  tagged * Template.line.delimiters() + tagged * Template.badge.delimiters()
+}
+
+spec fn Sheet.drawing_delimiters(self) -> Int {
+  @strokes.size * Template.line.delimiters()
+    + @markers.size * Template.ring.delimiters()
+    + tag_delimiters(@markers)
+}
+
+spec fn key_delimiters(rows: [KeyRow]) -> Int {
+  (1 + rows.size) * Template.key_text.delimiters()
+    + rows.count(row => row.tag is not none) * Template.badge.delimiters()
+    + rows.count(row => row.tag is none) * Template.line.delimiters()
+}
+
+// Whether two sheets draw the same number of each thing, whatever their text is.
+spec fn have_same_parts(a: Sheet, b: Sheet) -> Bool {
+  a.notes.size == b.notes.size
+    and a.strokes.size == b.strokes.size
+    and a.markers.size == b.markers.size
+    and a.markers.count(marker => marker.tag is not none)
+      == b.markers.count(marker => marker.tag is not none)
+    and a.key.count(row => row.tag is not none) == b.key.count(row => row.tag is not none)
+    and a.key.count(row => row.tag is none) == b.key.count(row => row.tag is none)
+}
+
+// No name, or any other text, can add a tag or an attribute.
+pub proof fn text_adds_no_markup(a: Sheet, b: Sheet) {
+  require have_same_parts(a, b)
+  claim delimiters.count(a.document()) == delimiters.count(b.document())
 }

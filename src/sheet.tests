@@ -26,6 +26,16 @@ test "no text can add a tag" (pieces: List<Piece>, rest: Text) {
   expect not svg.contains("&bogus;")
 }
 
+// The proof stops before the last step of `svg`, and says nothing about entities.
+test "no text can add a quote or an entity" (pieces: List<Piece>, rest: Text) {
+  svg = sheet_with(pieces.map(piece => piece.text).join("") + rest).svg()
+  plain = sheet_with("A").svg()
+  expect svg.count(`"`) == plain.count(`"`) and svg.count("'") == plain.count("'")
+
+  escapes = ["&amp;", "&lt;", "&gt;", "&quot;", "&#39;", "&#13;"]
+  expect svg.count("&") == escapes.sum(escape => svg.count(escape))
+}
+
 test "text is escaped, and what XML forbids is replaced" {
   expect sheet_with("a<b>&\u{1}").svg().contains(">a&lt;b&gt;&amp;\u{FFFD}</text>")
 }
