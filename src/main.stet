@@ -8,6 +8,7 @@ import system
 import ./cone { Rings, Steps }
 import ./design { Design }
 import ./report
+import ./sheet
 import ./sweep
 import ./touch { Reading }
 import ./views
@@ -26,7 +27,17 @@ Options is cli.Cli { design as "DESIGN", out as "--out DIR" }
 // The ways that a run can end without a verdict. Each holds the message for the user.
 type Failure = bad_input(Text) | write_failed(Text)
 
+// A sheet is saved just as it was laid out, and there's no other way to write a file.
+claim before io.save(_, contents) { last sheet.Sheet.svg returned svg and contents == svg.bytes }
+claim never uses files except [files.read, io.make_folders, io.save]
+
 fn save_views(plug: Design, worst: Reading, folder: Path, design_file: Path) {
+  claim before views.side(_, reading) { identical(reading, worst) }
+  claim before views.end(_, reading) { identical(reading, worst) }
+  claim if succeeds {
+    views.side called and views.end called and io.save.calls.size == 2
+  }
+
   side: Path = "{folder}/side.svg"
   end: Path = "{folder}/end.svg"
   io.make_folders(folder)
@@ -40,6 +51,21 @@ fn save_views(plug: Design, worst: Reading, folder: Path, design_file: Path) {
 
 // Returns whether the design passes.
 fn run(options: Options) -> Bool {
+  // The verdict, the views and the report all come from one sweep of the design that was read.
+  claim sweep.run.calls.size <= 1
+  claim before sweep.run(plug, rings, steps) {
+    rings == options.rings
+      and steps == options.steps
+      and last design.parse returned parsed
+      and identical(plug, parsed)
+  }
+
+  claim before save_views(_, drawn, _, _) {
+    last sweep.run returned swept and identical(drawn, swept.worst())
+  }
+
+  claim if succeeds { last sweep.run returned swept and result == swept.passes() }
+
   source = io.read(options.design.path()) catch e { fail Failure.bad_input("{e}") }
   plug = design.parse(source) catch e {
     fail Failure.bad_input("{options.design.text()}: {e.message}")
@@ -66,6 +92,13 @@ fn report_error(exit_code: u8, message: Str) -> u8 {
 }
 
 fn main() -> u8 {
+  // It exits with 0 if the design passes, and 1 if it fails.
+  claim every run returned passes {
+    result == if passes { 0 } else { 1 }
+  }
+
+  claim if run failed _ { result == 2 or result == 3 }
+
   options = cli.read<Options>("tiltcheck") catch e { return cli.report(e) }
   passes = run(options) catch failure {
     return match failure {
