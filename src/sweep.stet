@@ -133,9 +133,26 @@ fn worst_of(readings: [Reading]) -> Reading {
   readings.min_by(reading => reading.margin()) else panic("there's a reading")
 }
 
-pub fn Sweep.worst_sample(self) -> Reading { worst_of(@sampled) }
+pub fn Sweep.worst_sample(self) -> Reading {
+  claim is_worst_of(@sampled, result)
 
-pub fn Sweep.worst_refined(self) -> Reading { worst_of(@refined) }
+  worst_of(@sampled)
+}
+
+pub fn Sweep.worst_refined(self) -> Reading {
+  claim is_worst_of(@refined, result)
+
+  worst_of(@refined)
+}
+
+// Whether `found` is the earliest of the readings that have the smallest margin.
+spec fn is_worst_of(readings: [Reading], found: Reading) -> Bool {
+  any index, reading in readings {
+    identical(found, reading)
+      and (every other in readings { found.margin() <= other.margin() })
+      and (every earlier in readings[..index] { found.margin() < earlier.margin() })
+  }
+}
 
 spec fn Sweep.holds(self, found: Reading) -> Bool {
   (any reading in @sampled { identical(found, reading) })
@@ -147,6 +164,9 @@ pub fn Sweep.worst(self) -> Reading {
   claim every reading in @sampled { result.margin() <= reading.margin() }
   claim every reading in @refined { result.margin() <= reading.margin() }
   claim @holds(result)
+
+  // A refined tilt has to be worse than every sample to be reported.
+  claim identical(result, @worst_sample()) or result.margin() < @worst_sample().margin()
 
   sample = @worst_sample()
   refined = @worst_refined()

@@ -22,6 +22,13 @@ test "a cone with no angle holds only the straight-in tilt" {
   expect swept.sampled.all(reading => reading.margin() == 0.5)
 }
 
+test "a refined tilt that only equals a contact's worst sample isn't its worst" {
+  // The tip's lowest point is 0.02 degrees from a sample, which makes less than a nanometer.
+  swept = run(flat_plug(30.0, [vec3(0.0, 0.0, 0.0)], [vec3(3.0, 0.001, 0.0)]), 1, 4)
+  expect swept.refined[0].margin() == -1.5 and swept.refined[0].tilt.toward > 180.01
+  expect swept.worst_for(0).tilt == Tilt { lean: 30.0, toward: 180.0 }
+}
+
 test "each sample's margin and mark match the model's" (small: SmallPlug) {
   plug = small.design()
   for reading in run(plug, 2, 6).sampled {

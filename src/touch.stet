@@ -80,6 +80,7 @@ pub fn Reading.margin_of(self, contact: Int) -> Millimeters {
 pub fn Reading.first_contact(self) -> Int {
   claim 0 <= result < @tips.size
   claim every tip in @tips { @tips[result] <= tip }
+  claim every earlier in @tips[..result] { @tips[result] < earlier }
 
   @tips.find_min_by(tip => tip) else panic("a reading has a tip")
 }
