@@ -32,6 +32,10 @@ claim before io.save(_, contents) { last sheet.Sheet.svg returned svg and conten
 claim never uses files except [files.read, io.make_folders, io.save]
 
 fn save_views(plug: Design, worst: Reading, folder: Path, design_file: Path) {
+  // The design is never replaced.
+  claim before io.save(path, _) { io.is_same_file(path, design_file) returned false }
+
+  // Both views are drawn at the worst tilt, and saved.
   claim before views.side(_, reading) { identical(reading, worst) }
   claim before views.end(_, reading) { identical(reading, worst) }
   claim if succeeds {

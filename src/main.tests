@@ -88,6 +88,18 @@ test "a name can't add a line to the report, or control the terminal" with scena
   })
 }
 
+test "control characters in the plug's and the shield's names are replaced" with scenarios {
+  with_tool(() => {
+    forged = lone_contact(`"A"`, 30)
+      .replace(`"half_angle"`, `"name": "B\nC\u001b", "half_angle"`)
+      .replace(`"edge"`, `"name": "D\nE\u001b", "edge"`)
+    write_file("forged.json", forged)
+    lines = run_command("forged.json --rings 1 --steps 4").stdout.lines().map(line => copy line)
+    expect lines[0] == "B\u{FFFD}C\u{FFFD}: FAIL, A touches before D\u{FFFD}E\u{FFFD}"
+    expect lines[7] == "D\u{FFFD}E\u{FFFD} touches at a depth of 5.000000 mm at that tilt."
+  })
+}
+
 fn saved(path: Str) -> Text { read_file(path) else panic("the view was saved") }
 
 test "both views are saved, at the worst tilt" with scenarios {
@@ -96,6 +108,16 @@ test "both views are saved, at the worst tilt" with scenarios {
     expect run_command("notched.json --rings 1 --steps 4 {option}").exit_code == 1
     expect saved("{folder}/side.svg").contains("Side view at 8.000° toward 229.236°")
     expect saved("{folder}/end.svg").contains("End view at 8.000° toward 229.236°")
+  })
+}
+
+test "a passing design's views replace earlier ones" with scenarios {
+  with_tool(() => {
+    expect run_command("notched.json --rings 1 --steps 4").exit_code == 1
+    expect run_command("boxed.json --rings 1 --steps 4").exit_code == 0
+    for svg in [saved("views/side.svg"), saved("views/end.svg")] {
+      expect svg.contains("Boxed 4-pin plug: PASS") and not svg.contains("FAIL")
+    }
   })
 }
 
@@ -115,12 +137,13 @@ test "no name in a design adds markup to a view" with scenarios {
 }
 
 test "a view never replaces the design" with scenarios {
+  view = each("side.svg", "end.svg")
   with_tool(() => {
-    write_file("end.svg", boxed_json)
+    write_file(view, boxed_json)
     stderr = "tiltcheck: a view would overwrite the design, so choose another --out\n"
-    expect run_command("end.svg --rings 1 --steps 4 --out .")
+    expect run_command("{view} --rings 1 --steps 4 --out .")
       == CommandResult { exit_code: 2, stderr }
-    expect saved("end.svg").bytes == boxed_json
+    expect saved(view).bytes == boxed_json
   })
 }
 

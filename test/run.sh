@@ -29,6 +29,12 @@ expect_text out 'FAIL, CLK touches before Shield'
 expect_text views/side.svg 'Side view at 8.000° toward 229.236°'
 expect_text views/end.svg 'End view at 8.000° toward 229.236°'
 
+# A passing design mustn't exit with 0 if its report was lost.
+if [ -c /dev/full ]; then
+  expect_exit 3 sh -c '"$PROGRAM" boxed.json > /dev/full'
+  expect_text err 'the report is incomplete'
+fi
+
 expect_exit 2 "$PROGRAM" missing
 expect_text err 'no such file or folder'
 
