@@ -14,6 +14,13 @@ test "every corner that lands first is a touch point" {
   expect of(plug, touch.measure(plug, Tilt { lean, toward })).shield_touches.size == count
 }
 
+test "a corner that lands a nanometer late is a touch point, and a later one isn't" {
+  corners = [vec3(1.0, 0.0, 0.0), vec3(2.0, 0.0, -0.000001), vec3(3.0, 0.0, -0.000002)]
+  plug = flat_plug(0.0, corners, [vec3(0.0, 0.0, -1.0)])
+  scene = of(plug, touch.measure(plug, Tilt { lean: 0.0, toward: 0.0 }))
+  expect scene.shield_touches.map(point => point.x) == [1.0, 2.0]
+}
+
 test "touch points are on their faces, and the plug stops at the first" (
   small: SmallPlug,
   lean: SmallAngle,

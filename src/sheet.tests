@@ -75,6 +75,14 @@ test "nothing is red but what has the early pen" {
   expect drawn.svg().count("#c62828") == 0
 }
 
+test "a ring is drawn where its stroke ends, and the scale bar is true" {
+  // The drawing is 8 mm wide, so a millimeter is 80 pixels.
+  svg = sheet_with("A").svg()
+  expect svg.contains(`<polyline points="30.00,280.00 670.00,120.00"`)
+  expect svg.contains(`<circle class="touch" cx="670.00" cy="120.00"`)
+  expect svg.contains(" 30.00,352.00 110.00,352.00 ") and svg.contains(">1 mm</text>")
+}
+
 test "crowded tags move apart, and stay on the plot" {
   expect spread([10.0, 10.0, 100.0, 195.0, 200.0], 200.0) == [10.0, 36.0, 100.0, 174.0, 200.0]
 }

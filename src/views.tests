@@ -47,6 +47,27 @@ test "the key gives each part its own depth and margin" {
   ]
 }
 
+test "the side view draws each face at its own depth and slope, and names it" {
+  var plug = flat_plug(10.0, [vec3(-2.0, 0.0, 0.0)], [vec3(1.0, 0.0, -1.0)])
+  plug.contacts[0].face = Face { name: "ramp", z: 7.0, slope_x: 0.5 }
+  drawn = side(plug, touch.measure(plug, Tilt { lean: 10.0, toward: 0.0 }))
+
+  (pen, name, z, slope) =
+    each((Pen.shield_face, "flat", 5.0, 0.0), (Pen.contact_face, "ramp", 7.0, 0.5))
+  [outline] = drawn.strokes.filter(line => line.pen == pen) else panic("a face is drawn once")
+  for point in outline.points { expect (z + slope * point.x + point.y).abs() < 1e-9 }
+  expect drawn.key.has(KeyRow { pen, tag: none, name })
+}
+
+test "the end view's arrow points where the nose leans" {
+  plug = flat_plug(10.0, [vec3(-2.0, 0.0, 0.0)], [vec3(1.0, 0.0, -1.0)])
+  (toward, expected) = each((0.0, vec2(1.0, 0.0)), (270.0, vec2(0.0, -1.0)))
+  drawn = end(plug, touch.measure(plug, Tilt { lean: 10.0, toward }))
+  [pointer] = drawn.strokes.filter(line => line.pen is :arrow) else panic("there's one arrow")
+  shaft = pointer.points[1] - pointer.points[0]
+  expect (shaft / shaft.length() - expected).length() < 1e-9
+}
+
 test "an open shield isn't drawn closed" {
   corners = [vec3(0.0, 0.0, 0.0), vec3(4.0, 0.0, 0.0), vec3(4.0, 4.0, 0.0)]
   var plug = flat_plug(0.0, corners, [vec3(3.0, 1.0, -1.0)])
