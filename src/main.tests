@@ -3,6 +3,7 @@ import server/scenarios { CommandResult, read_file, run_command, start_command, 
 
 const boxed_json: [u8] = embed "../examples/boxed.json"
 const notched_json: [u8] = embed "../examples/notched.json"
+const narrow_json: [u8] = embed "../examples/narrow.json"
 
 fn with_tool(scene: fn()) {
   scenarios.run(main, autostart: false, () => {
@@ -75,6 +76,16 @@ test "a design that only fails between samples still fails" with scenarios {
 
     // CLK is 2.562135 mm outside the notch, so its margin is 0.15 + 0.1 cos 8 - 2.562135 sin 8.
     expect coarse.stdout.contains("Worst margin  -0.107553 mm, for CLK at 8.000° toward 229.236°")
+  })
+}
+
+// This design passes with `--rings 3 --steps 4`, as README.md warns.
+test "the default grid finds a narrow dip near straight in" with scenarios {
+  with_tool(() => {
+    write_file("narrow.json", narrow_json)
+    checked = run_command("narrow.json")
+    expect checked.exit_code == 1 and checked.stdout.contains("in 12 rings of 72 steps")
+    expect checked.stdout.contains("Worst margin  -0.003541 mm, for P0 at 0.954° toward 32.735°")
   })
 }
 
