@@ -9,6 +9,9 @@
    shield that lands beside its face, or a tip that lands on a neighbor's.
 3. **Can the plug roll or slide in its guide?** The spec only speaks of tilt. The plug here pivots
    about its own origin, with no roll, and that origin travels along the guide's axis.
+4. **Should PASS cover the whole cone?** The spec's designer has to know that the shield *always*
+   mates first, but its method is to sample and refine. We follow the method, so PASS covers only the
+   tilts that were checked, and a coarse grid passes examples/narrow.json, which really fails.
 
 ## Rules that must always hold
 1. Every tilt that's checked, sampled or refined, lies inside the cone.
@@ -28,6 +31,9 @@
 - Each contact is refined separately, and the worst of those tilts is reported as the refined tilt.
 - Of tilts with equal margins, the innermost sample is reported, and then the one with the lowest
   step. A refined tilt has to be worse than every sample to be reported as the worst.
+- Of tips that touch first together, the one that's listed first is named.
+- A contact's Result is FAIL if it touches before the shield at any tilt that was checked, even if
+  it's safe at the design's worst tilt.
 - The views are saved whether the design passes or fails, and replace earlier ones, but never the
   design itself. If they can't be saved, no report is printed.
 - The views mark every corner of the shield that touches within a nanometer of the first. The length

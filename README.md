@@ -1,6 +1,6 @@
 # tiltcheck
 
-Checks that a plug's shield touches its socket before any signal contact does, at every tilt that
+Checks that a plug's shield touches its socket before any signal contact does, across the tilts that
 the guide allows. It samples the guide's cone in rings, refines the worst tilt between the samples,
 prints a table of margins, and saves side and end views of the plug at that tilt.
 
@@ -37,6 +37,11 @@ The views are saved as views/side.svg and views/end.svg. examples/boxed.json is 
 
 It exits with 0 if the design passes, 1 if it fails, 2 for bad input and 3 if output was lost.
 
+**PASS covers only the tilts that were checked:** the samples, and one refined tilt for each contact.
+A tip can still touch first at a tilt between them, most of all on a coarse grid. For example,
+examples/narrow.json passes by 0.004710 mm with `--rings 3 --steps 4`, but fails by 0.003541 mm on
+the default grid, at a lean of only 0.954°. If a design passes narrowly, run it again on a finer grid.
+
 ## A design
 
 ```json
@@ -70,23 +75,41 @@ Lengths are in millimeters and angles in degrees. z runs along the guide's axis,
 
 ## What's proved
 
+Each proof is about runs that finish without a panic.
+
 - Every sampled or refined tilt lies inside the cone.
 - The samples include the straight-in tilt and one full, evenly spaced ring at the cone's edge, and
   no ring index and step appear twice.
-- At each tilt, every tip gets a depth, and the shield gets that of its earliest corner.
+- At each sampled or refined tilt, every tip gets its own depth at that tilt, and the shield gets that
+  of its earliest corner. The geometry that gives a point its depth is only tested.
+- Each contact's refined tilt is the lowest result of searching for that contact, from its worst
+  sample and from every dip. Which samples count as dips, and the search itself, are only tested.
 - A tilt fails exactly when some tip's depth is smaller than the shield's, and a design passes
-  exactly when none of its sampled or refined tilts fails.
+  exactly when none of its sampled or refined tilts fails. Once the views and the report are written,
+  the exit code is 0 for a pass and 1 for a fail.
 - The worst margin, overall and for each contact, is the smallest over the samples and the refined
   tilts.
+- In the rows of the report's tables, a sample is marked FAIL exactly when it fails. Each contact has
+  its own worst margin, and is marked FAIL exactly when it touches before the shield at a tilt that
+  was checked. The other numbers, the layout and the lines above the tables are only tested.
+- The views are made for the worst tilt. The rows of their key give each part its own depth, and a
+  contact's row and ring get the red pen exactly when it touches before the shield. Drawing them is
+  only tested.
+- No name adds a tag or an attribute to a view: the number of angle brackets and quotes depends only
+  on how many things are drawn. The proof stops before the library call that replaces the characters
+  that XML forbids, and what that call returns is saved unchanged. That call, and the escaping of
+  `&`, are only tested, with hostile names and a real XML parser.
 
 ## What's only tested
 
-- The geometry that gives a point its depth, against a separate model in plain trigonometry.
-- That refining finds the true worst tilt, against worked cases and a finer grid. It's a local search
-  from each dip in each contact's samples, so it can miss a dip that no sample shows, most of all on a
-  coarse grid.
-- That no name adds markup. The SVG is built with a type that escapes every value, and the tests try
-  hostile names.
-- Reading a design, the printed report, the exit codes and the drawings.
+- The geometry, against a separate model in plain trigonometry, and that the largest lengths and
+  slopes don't make it panic.
+- That refining finds the true worst tilt, against worked cases and a finer grid. It's a local search,
+  so it can miss a dip that no sample shows.
+- Reading a design, the exit code that each kind of error gets, and the rest of the report and the
+  drawings.
 
-The ranges of the input are checked as it's read.
+## What's checked as it runs
+
+- The ranges of the input, as it's read.
+- That a view isn't the design's own file. It's proved that none is saved without that check.
