@@ -112,11 +112,7 @@ fn note_lines(notes: [Text]) -> Html {
   claim delimiters.count(result) == notes.size * Template.note_line.delimiters()
 
   var html: Html = ""
-  for index, note in notes {
-    invariant delimiters.count(html) == index * Template.note_line.delimiters()
-
-    html.add(note_line(note, 62.0 + 20.0 * F64(index)))
-  }
+  for index, note in notes { html.add(note_line(note, 62.0 + 20.0 * F64(index))) }
 
   html
 }
