@@ -104,6 +104,9 @@ fn starts_of(grid: Grid, samples: [Sample], margins: [Millimeters]) -> List<Int>
 }
 
 fn margins_of(readings: [Reading], contact: Int) -> List<Millimeters> {
+  claim result.size == readings.size
+  claim every index, reading in readings { result[index] == reading.tips[contact] - reading.shield }
+
   readings.map(reading => reading.margin_of(contact))
 }
 
