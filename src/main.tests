@@ -79,13 +79,44 @@ test "a design that only fails between samples still fails" with scenarios {
   })
 }
 
-// This design passes with `--rings 3 --steps 4`, as README.md warns.
 test "the default grid finds a narrow dip near straight in" with scenarios {
   with_tool(() => {
     write_file("narrow.json", narrow_json)
     checked = run_command("narrow.json")
     expect checked.exit_code == 1 and checked.stdout.contains("in 12 rings of 72 steps")
     expect checked.stdout.contains("Worst margin  -0.003541 mm, for P0 at 0.954° toward 32.735°")
+  })
+}
+
+test "a coarse grid finds that dip too" with scenarios {
+  with_tool(() => {
+    write_file("narrow.json", narrow_json)
+    checked = run_command("narrow.json --rings 3 --steps 4")
+    expect checked.stdout.contains("Worst margin  -0.003541 mm, for P0 at 0.954° toward 32.735°")
+    expect checked.exit_code == 1
+  })
+}
+
+// The tip is early only near the tilt where three of the shield's corners land together.
+const warped_json = """
+  \{
+    "half_angle": 30,
+    "faces": [\{"name": "shell", "z": 2}, \{"name": "pad", "z": 0.07}],
+    "shield": \{
+      "face": "shell",
+      "edge": [[7.36, 1.07, -0.19], [-10.05, 0.66, 0.06], [-19.56, -1.73, 0.03], [9.97, -0.66, 0.07]]
+    },
+    "contacts": [\{"name": "P", "face": "pad", "tip": [-0.04, 0, -1.88]}]
+  }
+  """
+
+test "a thin, warped shield fails at a tilt that no sample hints at" with scenarios {
+  with_tool(() => {
+    write_file("warped.json", warped_json)
+    checked = run_command("warped.json")
+    expect checked.stdout.contains("Samples       865, with 0 failing")
+    expect checked.stdout.contains("Worst margin  -0.011375 mm, for P at 9.446° toward 266.399°")
+    expect checked.exit_code == 1
   })
 }
 
