@@ -9,9 +9,6 @@
    shield that lands beside its face, or a tip that lands on a neighbor's.
 3. **Can the plug roll or slide in its guide?** The spec only speaks of tilt. The plug here pivots
    about its own origin, with no roll, and that origin travels along the guide's axis.
-4. **Should PASS cover the whole cone?** The spec's designer has to know that the shield *always*
-   mates first, but its method is to sample and refine. We follow the method, so PASS covers only the
-   tilts that were checked, and a coarse grid passes examples/narrow.json, which really fails.
 
 ## Rules that must always hold
 1. Every tilt that's checked, sampled or refined, lies inside the cone.
@@ -20,7 +17,9 @@
 3. A tilt is marked failing exactly when some signal tip touches at a smaller depth than the shield.
 4. The reported worst margin is the smallest margin over all the samples and the refined tilt.
 5. A design never passes if a tip touched before the shield at any tilt that was checked.
-6. No name can add markup to an SVG.
+6. No tilt in the cone has a margin that's lower than the reported one by more than rounding and the
+   search's tolerance, whatever the grid.
+7. No name can add markup to an SVG.
 
 ## Other rules
 - A half-angle is at least 0 and under 90 degrees. Lengths are within ±1,000,000 mm and slopes within
@@ -29,6 +28,8 @@
   a part whose face isn't listed, no contacts or an empty edge.
 - Every contact is a signal contact, whatever it's named.
 - Each contact is refined separately, and the worst of those tilts is reported as the refined tilt.
+- The search's tolerance is 0.1 nm. It grows once a tip is about a meter from the shield, or nearer
+  on a very steep face, and is then about a ten-billionth of that distance times the slope.
 - Of tilts with equal margins, the innermost sample is reported, and then the one with the lowest
   step. A refined tilt has to be worse than every sample to be reported as the worst.
 - Of tips that touch first together, the one that's listed first is named.

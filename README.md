@@ -37,10 +37,10 @@ The views are saved as views/side.svg and views/end.svg. examples/boxed.json is 
 
 It exits with 0 if the design passes, 1 if it fails, 2 for bad input and 3 if output was lost.
 
-**PASS covers only the tilts that were checked:** the samples, and one refined tilt for each contact.
-A tip can still touch first at a tilt between them, most of all on a coarse grid. For example,
-examples/narrow.json passes by 0.004710 mm with `--rings 3 --steps 4`, but fails by 0.003541 mm on
-the default grid, at a lean of only 0.954°. If a design passes narrowly, run it again on a finer grid.
+**Refining searches the whole cone,** so a coarse grid finds the same worst margin as a fine one, give
+or take a nanometer of rounding. For example, examples/narrow.json fails by 0.003541 mm at a lean of
+only 0.954°, and `--rings 3 --steps 4` finds that, though all of its samples pass. That the search
+misses nothing is tested, and not proved.
 
 ## A design
 
@@ -82,8 +82,8 @@ Each proof is about runs that finish without a panic.
   no ring index and step appear twice.
 - At each sampled or refined tilt, every tip gets its own depth at that tilt, and the shield gets that
   of its earliest corner. The geometry that gives a point its depth is only tested.
-- Each contact's refined tilt is the lowest result of searching for that contact, from its worst
-  sample and from every dip. Which samples count as dips, and the search itself, are only tested.
+- Each contact's refined tilt comes from a search of that contact's margin, which starts at its worst
+  sample. The search itself is only tested.
 - A tilt fails exactly when some tip's depth is smaller than the shield's, and a design passes
   exactly when none of its sampled or refined tilts fails. Once the views and the report are written,
   the exit code is 0 for a pass and 1 for a fail.
@@ -104,8 +104,8 @@ Each proof is about runs that finish without a panic.
 
 - The geometry, against a separate model in plain trigonometry, and that the largest lengths and
   slopes don't make it panic.
-- That refining finds the true worst tilt, against worked cases and a finer grid. It's a local search,
-  so it can miss a dip that no sample shows.
+- That refining finds the true worst tilt, against worked cases, a finer grid and the narrow valleys
+  of thin shields. So is the limit on how a margin can curve, which lets it rule out a part of the cone.
 - Reading a design, the exit code that each kind of error gets, and the rest of the report and the
   drawings.
 

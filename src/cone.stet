@@ -1,5 +1,4 @@
 // The tilts that a guide allows, and the grid of them that's sampled. Angles are in degrees.
-import math { tau }
 
 // At 90 degrees the plug would go in sideways.
 pub type HalfAngle = F64 where 0.0 <= it < 90.0, "must be at least 0 and under 90 degrees"
@@ -84,11 +83,3 @@ fn Grid.lean_of(self, ring: Rings) -> F64 {
   // Dividing first makes the edge's fraction exactly 1, so rounding can't push it out of the cone.
   @half_angle * (F64(ring) / F64(@rings))
 }
-
-// Returns where a sample is in `samples`. Steps go on around the ring.
-pub fn Grid.position(self, ring: Int, step: Int) -> Int {
-  if ring == 0 { 0 } else { 1 + (ring - 1) * @steps + step.floor_mod(@steps) }
-}
-
-// Returns the widest gap between neighboring samples, in degrees of lean.
-pub fn Grid.spacing(self) -> F64 { @half_angle * max(1.0 / F64(@rings), tau / F64(@steps)) }

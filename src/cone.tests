@@ -21,14 +21,3 @@ test "rounding doesn't move the last ring off the cone's edge" {
   expect samples.all(sample => sample.tilt.is_inside(grid.half_angle))
   expect samples.last_items(5).all(sample => sample.tilt.lean == grid.half_angle)
 }
-
-test "a sample is found by its ring and step" {
-  grid = Grid { half_angle: 6.0, rings: 3, steps: 5 }
-  for index, sample in grid.samples() { expect grid.position(sample.ring, sample.step) == index }
-  expect grid.position(2, -1) == grid.position(2, 4) and grid.position(2, 5) == grid.position(2, 0)
-}
-
-test "the spacing is the wider of the gaps between rings and around the edge" {
-  expect Grid { half_angle: 6.0, rings: 2, steps: 72 }.spacing() == 3.0
-  expect (Grid { half_angle: 6.0, rings: 12, steps: 4 }.spacing() - 9.424778).abs() < 1e-6
-}

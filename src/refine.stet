@@ -1,70 +1,131 @@
-// Searches between the samples for the tilt where one contact's margin is smallest.
+// Searches the whole cone for the tilt where one contact's margin is smallest.
 //
 // A margin has a crease wherever the shield's first corner changes, and its lowest point is usually
-// on one. Walking downhill stalls there, so this uses cutting planes: the slope at the middle of a
-// region rules out the uphill half, and the region shrinks around the lowest point.
-import vectors { Vec2, vec2 }
+// on one, in a valley that can be too narrow for any sample to show. So this uses cutting planes:
+// the slope at the middle of a region rules out its uphill side, until nothing is left that could
+// be lower than the best tilt so far.
+//
+// A region is a convex polygon of lean vectors, in degrees.
+import math { pi }
+import vectors { Vec2, Vec3, vec2 }
 import extra/dual { Dual }
 import ./cone { HalfAngle, Tilt }
-import ./design { Contact, Design }
+import ./design { Contact, Design, Face }
 import ./touch
 
-// Each cut leaves about half of the area, so these narrow a window to about a billionth across.
-const cuts_per_window = 60
+// A tilt is ruled out once it can't be lower by this many millimeters, which is 0.1 nm.
+const tolerance = 1e-7
 
-// A margin isn't convex, so a cut can be wrong. The search therefore starts again around its best
-// tilt, in a smaller window whenever one gains less than `least_gain` millimeters.
-const least_gain = 1e-9
-const window_sizes = 3
-const shrink_factor = 8.0
-const max_windows = 50
+// The tolerance grows once a margin's bend is over 1,000 mm, which takes a huge plug or a very
+// steep face. A level valley would otherwise take minutes to search in those.
+const tolerance_per_bend = 1e-10
+
+// A region that's any thinner is mostly rounding error, and cuts might never shrink it.
+const least_width = 1e-12
+
+// Each cut leaves about half of the area, so these narrow a window to about a billionth across.
+const polishing_cuts = 60
+
+// Polishing ignores the sag, so a cut can be slightly wrong. Each smaller window corrects the last.
+const polishing_reaches = [0.25, 0.03, 0.004]
 
 // A tilt, and one contact's margin there before rounding.
-pub data Estimate { tilt: Tilt, margin: F64 }
+data Estimate { tilt: Tilt, margin: F64 }
 
-// Returns the lowest margin that's found from `start`, first looking `reach` degrees each way.
-pub fn descend(plug: Design, contact: Contact, start: Tilt, reach: F64) -> Estimate {
+// Returns the tilt where a contact's margin is lowest. That's `start` if nothing lower is found.
+pub fn worst_tilt(plug: Design, contact: Contact, start: Tilt) -> Tilt {
   require start.is_inside(plug.half_angle)
-  claim result.tilt.is_inside(plug.half_angle)
+  claim result.is_inside(plug.half_angle)
 
-  var best = Estimate { tilt: start, margin: margin_at(plug, contact, touch.lean_vector(start)).v }
-  var shrinks = 0
-  for _ in 0..max_windows {
-    found = search_window(plug, contact, best, reach / shrink_factor.powi(shrinks))
-    if best.margin - found.margin < least_gain { shrinks += 1 }
-    best = found
-    if shrinks == window_sizes { break }
+  first = Estimate {
+    tilt: start,
+    margin: tangent_at(plug, contact, touch.lean_vector(start)).margin,
   }
 
-  best
+  var best = search_cone(plug, contact, first)
+  for reach in polishing_reaches { best = polish(plug, contact, best, reach) }
+
+  best.tilt
 }
 
-fn search_window(plug: Design, contact: Contact, start: Estimate, reach: F64) -> Estimate {
+// Returns the lowest margin in the cone, to within the tolerance.
+fn search_cone(plug: Design, contact: Contact, start: Estimate) -> Estimate {
   claim if start.tilt.is_inside(plug.half_angle) { result.tilt.is_inside(plug.half_angle) }
 
-  center = touch.lean_vector(start.tilt)
-  var best = start
+  var best = start, regions = Deque<List<Vec2<F64>>>()
+  regions.push_back(square(plug.half_angle))
+  while regions.pop_front() is some(region) {
+    middle = centroid(region) else continue
+    tilt = nearest_tilt(middle, plug.half_angle)
+    lean = touch.lean_vector(tilt)
+    here = tangent_at(plug, contact, lean)
+    if here.margin < best.margin { best = Estimate { tilt, margin: here.margin } }
 
-  // The region is relative to the window's center, in units of `reach`.
-  var region: List<Vec2<F64>> = [vec2(-1.0, -1.0), vec2(1.0, -1.0), vec2(1.0, 1.0), vec2(-1.0, 1.0)]
-  for _ in 0..cuts_per_window {
-    middle = centroid(region) else break
-    lean = center + middle * reach
-    tilt = touch.tilt_of(lean)
-    if tilt.is_inside(plug.half_angle) {
-      margin = margin_at(plug, contact, lean)
-      if margin.v < best.margin { best = Estimate { tilt, margin: margin.v } }
-      region = cut(region, middle, vec2(margin.d[0], margin.d[1]))
+    // Within the region, the margin sags no further than this below its tangent plane.
+    farthest = region.max_by(corner => (corner - lean).length_squared())
+      else panic("a region with a centroid has corners")
+    sag = here.bend * ((farthest - lean).length() * pi / 180.0).powi(2) / 2.0
+
+    // So wherever that plane has risen by `rise`, there's nothing to gain.
+    rise = best.margin - here.margin + sag - max(tolerance, tolerance_per_bend * here.bend)
+    var rest = cut(region, lean, here.slope, rise)
+    if tilt.lean == plug.half_angle { rest = cut(rest, lean, lean, 0.0) }  // the cone's edge
+
+    // If the cut fell short of the middle, the sag is too large, and halving the region shrinks it.
+    if rise < 0.0 {
+      regions.push_back(rest)
     } else {
-      region = cut(region, middle, lean)  // Everything further out is outside the cone too.
+      regions.push_back(cut(rest, middle, farthest - middle, 0.0))
+      regions.push_back(cut(rest, middle, middle - farthest, 0.0))
     }
   }
 
   best
 }
 
-// Returns a contact's margin, with its slopes in millimeters per degree of lean along x and y.
-fn margin_at(plug: Design, contact: Contact, lean: Vec2<F64>) -> Dual<F64, 2> {
+// Returns the tilt in the cone that's nearest to a lean vector.
+fn nearest_tilt(lean: Vec2<F64>, half_angle: HalfAngle) -> Tilt {
+  claim result.is_inside(half_angle)
+
+  tilt = touch.tilt_of(lean)
+  if tilt.is_inside(half_angle) { tilt } else { Tilt { ..tilt, lean: half_angle } }
+}
+
+// Moves a tilt to the very bottom of its dip. That gains less than the tolerance, but it sharpens
+// the tilt that's reported.
+fn polish(plug: Design, contact: Contact, start: Estimate, reach: F64) -> Estimate {
+  claim if start.tilt.is_inside(plug.half_angle) { result.tilt.is_inside(plug.half_angle) }
+
+  center = touch.lean_vector(start.tilt)
+  var best = start
+
+  var region = square(reach)  // This one is relative to `center`.
+  for _ in 0..polishing_cuts {
+    middle = centroid(region) else break
+    lean = center + middle
+    tilt = touch.tilt_of(lean)
+    if tilt.is_inside(plug.half_angle) {
+      here = tangent_at(plug, contact, lean)
+      if here.margin < best.margin { best = Estimate { tilt, margin: here.margin } }
+      region = cut(region, middle, here.slope, 0.0)
+    } else {
+      region = cut(region, middle, lean, 0.0)  // Everything further out is outside the cone too.
+    }
+  }
+
+  best
+}
+
+// A contact's margin at one tilt, and how it changes from there.
+data Tangent {
+  margin: F64,
+  slope: Vec2<F64>,  // in millimeters per degree of lean, along x and y
+  bend: F64,         // a limit on its second derivative, in millimeters per square radian
+}
+
+// The slope and the bend are those of the margin over the corner that's first here. At other tilts
+// another corner may be earlier, but that only raises the margin.
+fn tangent_at(plug: Design, contact: Contact, lean: Vec2<F64>) -> Tangent {
   face = plug.shield.face
   plain_turn = touch.rotation(lean)
   first = plug.shield.corners.min_by(corner => touch.travel(plain_turn, corner, face))
@@ -72,16 +133,39 @@ fn margin_at(plug: Design, contact: Contact, lean: Vec2<F64>) -> Dual<F64, 2> {
 
   [x, y] = Dual.variables([lean.x, lean.y])
   turn = touch.rotation(vec2(x, y))
-  touch.travel(turn, contact.tip, contact.face) - touch.travel(turn, first, face)
+  margin = touch.travel(turn, contact.tip, contact.face) - touch.travel(turn, first, face)
+
+  tip_weights = weights(contact.tip, contact.face)
+  var bend = 0.0
+  for index, weight in weights(first, face) { bend += (tip_weights[index] - weight).abs() }
+
+  Tangent { margin: margin.v, slope: vec2(margin.d[0], margin.d[1]), bend }
 }
 
-// Returns the part of a convex polygon that's behind `point`, when facing along `direction`.
-fn cut(polygon: [Vec2<F64>], point: Vec2<F64>, direction: Vec2<F64>) -> List<Vec2<F64>> {
+// With no roll, a point's depth is a constant plus these multiples of five entries of the
+// rotation's matrix: xz, yz, xx, yy and xy. Along any line of lean vectors, an entry's second
+// derivative is at most 1 per square radian.
+fn weights(point: Vec3<F64>, face: Face) -> [F64; 5] {
+  [
+    point.x + face.slope_x * point.z,
+    point.y + face.slope_y * point.z,
+    face.slope_x * point.x - point.z,
+    face.slope_y * point.y - point.z,
+    face.slope_x * point.y + face.slope_y * point.x,
+  ]
+}
+
+fn square(reach: F64) -> List<Vec2<F64>> {
+  [vec2(-reach, -reach), vec2(reach, -reach), vec2(reach, reach), vec2(-reach, reach)]
+}
+
+// Returns the part of a convex polygon where a plane that's 0 at `point` is lower than `height`.
+fn cut(polygon: [Vec2<F64>], point: Vec2<F64>, slope: Vec2<F64>, height: F64) -> List<Vec2<F64>> {
   var kept = List<Vec2<F64>>()
   for index, corner in polygon {
     next = polygon[(index + 1) % polygon.size]
-    here = (corner - point).dot(direction)
-    there = (next - point).dot(direction)
+    here = (corner - point).dot(slope) - height
+    there = (next - point).dot(slope) - height
     if here < 0.0 { kept.push(corner) }
     if (here < 0.0) != (there < 0.0) { kept.push(corner.mix(next, here / (here - there))) }
   }
@@ -89,7 +173,7 @@ fn cut(polygon: [Vec2<F64>], point: Vec2<F64>, direction: Vec2<F64>) -> List<Vec
   kept
 }
 
-// Returns the center of area of a counterclockwise polygon, or none if it has no area.
+// Returns the center of area of a counterclockwise polygon, or none if it's too thin.
 fn centroid(polygon: [Vec2<F64>]) -> Vec2<F64>? {
   // Measuring from a corner keeps the precision of a polygon that's tiny.
   origin = try polygon.first()
@@ -101,5 +185,6 @@ fn centroid(polygon: [Vec2<F64>]) -> Vec2<F64>? {
     moment += (a + b) * a.cross(b)
   }
 
-  if total > 0.0 { origin + moment / (3.0 * total) } else { none }
+  length = polygon.map(corner => (corner - origin).length()).max() else panic("it has a corner")
+  if total > least_width * length { origin + moment / (3.0 * total) } else { none }
 }

@@ -1,8 +1,9 @@
 import vectors { vec3 }
-import ./plugs { SmallPlug, flat_plug, model_depth, model_shield_depth }
+import ./plugs { SmallAngle, SmallPlug, flat_plug, model_depth, model_shield_depth }
 
-fn descend_from(plug: Design, lean: F64, toward: F64) -> Estimate {
-  descend(plug, plug.contacts[0], Tilt { lean, toward }, 5.0)
+fn search_from(plug: Design, lean: F64, toward: F64) -> Estimate {
+  tilt = worst_tilt(plug, plug.contacts[0], Tilt { lean, toward })
+  Estimate { tilt, margin: tangent_at(plug, plug.contacts[0], touch.lean_vector(tilt)).margin }
 }
 
 fn model_margin(plug: Design, tilt: Tilt) -> F64 {
@@ -13,7 +14,7 @@ fn model_margin(plug: Design, tilt: Tilt) -> F64 {
 test "it follows the cone's edge to a smooth low point" {
   // The tip is 5 mm from the shield, so it can lead by 5 sin 30.
   plug = flat_plug(30.0, [vec3(0.0, 0.0, 0.0)], [vec3(3.0, 4.0, 0.0)])
-  found = descend_from(plug, 30.0, 200.0)
+  found = search_from(plug, 30.0, 200.0)
   expect (found.margin + 2.5).abs() < 1e-7
   expect (found.tilt.toward - 233.130102).abs() < 0.001
 }
@@ -21,7 +22,7 @@ test "it follows the cone's edge to a smooth low point" {
 test "it follows a crease to the cone's edge" {
   // The tip is 2 mm from the line between the shield's corners.
   plug = flat_plug(30.0, [vec3(-8.0, -6.0, 0.0), vec3(8.0, 6.0, 0.0)], [vec3(-1.2, 1.6, 0.0)])
-  found = descend_from(plug, 10.0, 300.0)
+  found = search_from(plug, 10.0, 300.0)
   expect (found.margin + 1.0).abs() < 1e-7
   expect (found.tilt.toward - 306.869898).abs() < 0.001
 }
@@ -33,7 +34,7 @@ test "it finds a low point inside the cone, where a slanted shield lands flat" {
     vec3(10.0, 10.0, -1.0),
     vec3(-10.0, 10.0, 1.0),
   ]
-  found = descend_from(flat_plug(20.0, corners, [vec3(0.0, 0.0, -1.0)]), 8.0, 160.0)
+  found = search_from(flat_plug(20.0, corners, [vec3(0.0, 0.0, -1.0)]), 8.0, 160.0)
   expect (found.tilt.lean - 5.710593).abs() < 1e-5  // atan 0.1
   expect (found.margin - 1.0 / 1.01.sqrt()).abs() < 1e-7
 }
@@ -42,11 +43,11 @@ test "slopes match the model's differences, even straight in" {
   var plug = flat_plug(30.0, [vec3(1.0, -2.0, 0.5)], [vec3(3.0, 4.0, -1.0)])
   plug.contacts[0].face.slope_x = 0.3
   lean = each(vec2(0.0, 0.0), vec2(12.0, -7.0))
-  slopes = margin_at(plug, plug.contacts[0], lean).d
+  slopes = tangent_at(plug, plug.contacts[0], lean).slope
   for axis, nudge in [vec2(1e-4, 0.0), vec2(0.0, 1e-4)] {
     rise = model_margin(plug, touch.tilt_of(lean + nudge))
       - model_margin(plug, touch.tilt_of(lean - nudge))
-    expect (slopes[axis] - rise / 2e-4).abs() < 1e-8
+    expect (slopes.component(axis) - rise / 2e-4).abs() < 1e-8
   }
 }
 
@@ -56,8 +57,33 @@ test "it stays in the cone, never climbs, and gives its tilt's margin" (
 ) {
   plug = small.design()
   start = Tilt { lean: plug.half_angle, toward: F64(toward) }
-  found = descend_from(plug, start.lean, start.toward)
+  found = search_from(plug, start.lean, start.toward)
   expect 0.0 <= found.tilt.lean <= plug.half_angle
   expect found.margin <= model_margin(plug, start) + 1e-12
   expect (found.margin - model_margin(plug, found.tilt)).abs() < 1e-12
+}
+
+// Every cut of the cone relies on this.
+test "no margin sags further below a tangent plane than its bend allows" (
+  small: SmallPlug,
+  from: (SmallAngle, u8),
+  to: (SmallAngle, u8),
+) {
+  plug = small.design()
+  start = touch.lean_vector(Tilt { lean: F64(from.0), toward: F64(from.1) * 1.41 })
+  here = tangent_at(plug, plug.contacts[0], start)
+  way = touch.lean_vector(Tilt { lean: F64(to.0), toward: F64(to.1) * 1.41 }) - start
+  for step in [way, way / 10.0, way / -10.0] {
+    sag = here.bend * step.length().to_radians().powi(2) / 2.0
+    expect model_margin(plug, touch.tilt_of(start + step))
+      >= here.margin + here.slope.dot(step) - sag - 1e-12
+  }
+}
+
+test "a margin that's the same at every tilt has no bend, so the search ends at once" {
+  // The face's slope does to the shield just what the tip's offset does to the tip.
+  var plug = flat_plug(89.0, [vec3(0.0, 0.0, -8.0)], [vec3(1.0, 0.0, -8.0)])
+  plug.shield.face.slope_x = -0.125
+  expect tangent_at(plug, plug.contacts[0], vec2(20.0, 30.0)).bend == 0.0
+  expect search_from(plug, 20.0, 30.0).margin.abs() < 1e-12
 }

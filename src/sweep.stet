@@ -1,8 +1,8 @@
 // Measures a design over its whole cone, and finds the worst tilt.
 import ./cone { Grid, Rings, Sample, Steps }
 import ./design { Design }
-import ./refine { Estimate }
-import ./touch { Millimeters, Reading }
+import ./refine
+import ./touch { Reading }
 
 // Every contact is refined, since the one that's worst between samples needn't be the one that's
 // worst at them. The worst of those is "the refined tilt".
@@ -32,10 +32,9 @@ pub fn run(plug: Design, rings: Rings, steps: Steps) -> Sweep {
   claim every reading in result.sampled { reading.tips.size == plug.contacts.size }
   claim every reading in result.refined { reading.tips.size == plug.contacts.size }
 
-  // Each refined reading has the design's depths at the tilt that was found for its own contact.
+  // Each refined reading is the one that was found for its own contact.
   claim every index, reading in result.refined {
-    found = refine_contact(plug, index, result.grid, result.samples, result.sampled)
-    identical(reading, touch.measure(plug, found.tilt))
+    identical(reading, refine_contact(plug, index, result.sampled))
   }
 
   grid = Grid { half_angle: plug.half_angle, rings, steps }
@@ -43,88 +42,25 @@ pub fn run(plug: Design, rings: Rings, steps: Steps) -> Sweep {
   sampled = samples.map(sample => touch.measure(plug, sample.tilt))
 
   var refined = List<Reading>()
-  for index in 0..plug.contacts.size {
-    found = refine_contact(plug, index, grid, samples, sampled)
-    refined.push(touch.measure(plug, found.tilt))
-  }
+  for index in 0..plug.contacts.size { refined.push(refine_contact(plug, index, sampled)) }
 
   Sweep { grid, samples, sampled, refined }
 }
 
-// Returns the lowest margin that the searches find for one contact.
-fn refine_contact(
-  plug: Design,
-  contact: Int,
-  grid: Grid,
-  samples: [Sample],
-  sampled: [Reading],
-) -> Estimate {
-  proved require every sample in samples { sample.tilt.is_inside(plug.half_angle) }
-  claim result.tilt.is_inside(plug.half_angle)
+// Returns the reading where one contact's margin is lowest, searching from its worst sample.
+fn refine_contact(plug: Design, contact: Int, sampled: [Reading]) -> Reading {
+  proved require every reading in sampled { reading.tilt.is_inside(plug.half_angle) }
+  claim result.tilt.is_inside(plug.half_angle) and result.tips.size == plug.contacts.size
 
-  // The answer comes from a search of this contact's margin.
-  claim any sample in samples {
-    identical(result, refine.descend(plug, plug.contacts[contact], sample.tilt, grid.spacing()))
+  // It has the design's depths, at the tilt that a search of this contact's margin found.
+  claim any start in sampled {
+    found = refine.worst_tilt(plug, plug.contacts[contact], start.tilt)
+    identical(result, touch.measure(plug, found))
+      and every other in sampled { start.margin_of(contact) <= other.margin_of(contact) }
   }
 
-  // No start is skipped, and the lowest of their searches is kept.
-  claim every start in starts_of(grid, samples, margins_of(sampled, contact)) {
-    found = refine.descend(plug, plug.contacts[contact], samples[start].tilt, grid.spacing())
-    not found.margin < result.margin
-  }
-
-  starts = starts_of(grid, samples, margins_of(sampled, contact))
-  var best = refine.descend(plug, plug.contacts[contact], samples[starts[0]].tilt, grid.spacing())
-  for index in 1..starts.size {
-    found =
-      refine.descend(plug, plug.contacts[contact], samples[starts[index]].tilt, grid.spacing())
-    if found.margin < best.margin { best = found }
-  }
-
-  best
-}
-
-// Returns the positions of the samples to search from. Those are the worst one and every other dip,
-// since a narrow valley can go much lower than its samples do.
-fn starts_of(grid: Grid, samples: [Sample], margins: [Millimeters]) -> List<Int> {
-  require margins.size == samples.size
-  claim result.size > 0 and every start in result { 0 <= start < samples.size }
-  claim every margin in margins { margins[result[0]] <= margin }
-  claim every index, sample in samples {
-    if is_dip(grid, sample, margins) returns true { result.has(index) }
-  }
-
-  worst = margins.find_min_by(margin => margin) else panic("there's a sample")
-  var starts: List<Int> = [worst]
-  for index, sample in samples {
-    if index != worst and is_dip(grid, sample, margins) { starts.push(index) }
-  }
-
-  starts
-}
-
-fn margins_of(readings: [Reading], contact: Int) -> List<Millimeters> {
-  claim result.size == readings.size
-  claim every index, reading in readings { result[index] == reading.tips[contact] - reading.shield }
-
-  readings.map(reading => reading.margin_of(contact))
-}
-
-// Whether a sample's margin is lower than its neighbors'. Of a run of equal ones, the first counts.
-fn is_dip(grid: Grid, sample: Sample, margins: [Millimeters]) -> Bool {
-  Sample { ring, step, .. } = sample
-  if ring == 0 { return true }
-
-  margin = margins[grid.position(ring, step)]
-  is_lowest_around = margin < margins[grid.position(ring, step - 1)]
-    and margin <= margins[grid.position(ring, step + 1)]
-
-  // A valley that runs out to the edge may be lowest there, even if the samples beside it rise.
-  if ring == grid.rings { return is_lowest_around }
-
-  is_lowest_around
-    and margin < margins[grid.position(ring - 1, step)]
-    and margin <= margins[grid.position(ring + 1, step)]
+  start = sampled.min_by(reading => reading.margin_of(contact)) else panic("there's a sample")
+  touch.measure(plug, refine.worst_tilt(plug, plug.contacts[contact], start.tilt))
 }
 
 // Returns the reading with the smallest margin. A tie goes to the earliest.

@@ -93,36 +93,6 @@ test "a failing tilt is found from a dip inside the cone that isn't the worst sa
   expect_found_between_samples(plug, Tilt { lean: 30.0, toward: 111.272 })
 }
 
-// Returns the ring and step of each dip, when the margin straight in is 5.
-fn dips(inner: List<Millimeters>, edge: List<Millimeters>) -> List<(Int, Int)> {
-  grid = Grid { half_angle: 10.0, rings: 2, steps: 4 }
-  straight_in: List<Millimeters> = [5]
-  margins = straight_in + inner + edge
-  grid.samples()
-    .filter(sample => is_dip(grid, sample, margins))
-    .map(sample => (sample.ring, sample.step))
-}
-
-test dips {
-  // Straight in always counts, and so does a low point that's lower than all four neighbors.
-  [9, 9, 9, 9], [9, 9, 9, 9] => [(0, 0)]
-  [4, 9, 3, 9], [9, 9, 9, 9] => [(0, 0), (1, 0), (1, 2)]
-
-  // One lower neighbor is enough to rule a sample out: inward, outward or around the ring.
-  [6, 9, 9, 9], [9, 9, 9, 9] => [(0, 0)]
-  [4, 9, 9, 9], [3, 9, 9, 9] => [(0, 0), (2, 0)]
-  [4, 9, 9, 3], [9, 9, 9, 9] => [(0, 0), (1, 3)]
-  [3, 9, 9, 4], [9, 9, 9, 9] => [(0, 0), (1, 0)]
-
-  // At the edge, only the neighbors around the ring are compared.
-  [6, 6, 6, 6], [9, 8, 9, 9] => [(0, 0), (2, 1)]
-
-  // Of equal neighbors, the first counts.
-  [9, 4, 4, 9], [9, 9, 9, 9] => [(0, 0), (1, 1)]
-  [5, 9, 9, 9], [9, 9, 9, 9] => [(0, 0)]
-  [4, 9, 9, 9], [4, 9, 9, 9] => [(0, 0), (1, 0), (2, 0)]
-}
-
 test "no tilt of a finer grid is worse than what's reported" (small: SmallPlug) {
   plug = small.design()
   (rings, steps) = each((12, 72), (1, 4))

@@ -38,6 +38,9 @@ def plug(half_angle, edge, tips):
 lone = plug(30, [[0, 0, 0]], [("A", [3, 4, 0])])
 assert check(lone, "--rings", "1000", "--steps", "3600") == (1, -2.5)
 
+# A tip that's on the shield's edge ties along a whole valley, which is the slowest kind to search.
+assert check(plug(89, [[-1e6, 3e5, 0], [1e6, -3e5, 0]], [("A", [0, 0, 0])])) == (0, 0.0)
+
 # 500 tips are set 1 mm back in a round shield, so straight in is their worst tilt.
 names = [f"</text><script>'\"&\x01{index}" for index in range(500)]
 assert check(plug(10, circle(20, 360, 0), zip(names, circle(15, 500, -1)))) == (0, 1.0)
