@@ -87,3 +87,23 @@ test "a margin that's the same at every tilt has no bend, so the search ends at 
   expect tangent_at(plug, plug.contacts[0], vec2(20.0, 30.0)).bend == 0.0
   expect search_from(plug, 20.0, 30.0).margin.abs() < 1e-12
 }
+
+test "a point's weights account for all that a tilt does to its depth" (
+  small: SmallPlug,
+  lean: SmallAngle,
+  toward: u8,
+) {
+  contact = small.design().contacts[0]
+  tilt = Tilt { lean: F64(lean), toward: F64(toward) * 1.41 }
+  x = tilt.toward.to_radians().cos()
+  y = tilt.toward.to_radians().sin()
+  sine = tilt.lean.to_radians().sin()
+  drop = tilt.lean.to_radians().cos() - 1.0
+
+  // This is how far each entry of the matrix is from its value when the plug is straight.
+  changes = [sine * x, sine * y, drop * x * x, drop * y * y, drop * x * y]
+  var depth = model_depth(Tilt { lean: 0.0, toward: 0.0 }, contact.tip, contact.face)
+  for index, weight in weights(contact.tip, contact.face) { depth += weight * changes[index] }
+
+  expect (depth - model_depth(tilt, contact.tip, contact.face)).abs() < 1e-12
+}
