@@ -22,6 +22,15 @@ test "a tie passes, even where floats would round it the wrong way" {
   expect reading.margin() == 0 and not reading.is_failing()
 }
 
+test "a tie passes at a depth that's halfway between two nanometers" {
+  // The shield's face is at 1/128 inch, and the tip and its face are both 0.1 inch behind.
+  var plug = flat_plug(5.0, [vec3(0.0, 0.0, 0.0)], [vec3(0.0, 0.0, -2.54)])
+  plug.shield.face = flat_face(0.1984375)
+  plug.contacts[0].face = flat_face(-2.3415625)
+  reading = measure(plug, straight)
+  expect reading.margin() == 0 and not reading.is_failing()
+}
+
 test "a tip that's a nanometer early fails" {
   plug = flat_plug(5.0, [vec3(0.0, 0.0, 0.0)], [vec3(1.0, 0.0, -1.0), vec3(2.0, 0.0, 0.000001)])
   reading = measure(plug, straight)
