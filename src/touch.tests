@@ -57,3 +57,17 @@ test "depths match the model's" (small: SmallPlug, lean: SmallAngle, toward: u8)
     expect is_near(reading.tips[index], model_depth(tilt, contact.tip, contact.face))
   }
 }
+
+test "a tie has no margin, at any tilt and however its depth rounds" (
+  small: SmallPlug,
+  lean: SmallAngle,
+  toward: u8,
+) {
+  // Both faces are moved, so that the model has the tip and the shield touch at one depth.
+  var plug = small.design()
+  tilt = Tilt { lean: F64(lean), toward: F64(toward) * 1.41 }
+  depth = 2.0 + F64(each(0..20)) * 1e-7
+  plug.shield.face.z += depth - model_shield_depth(plug, tilt)
+  plug.contacts[0].face.z += depth - model_depth(tilt, plug.contacts[0].tip, plug.contacts[0].face)
+  expect measure(plug, tilt).margin_of(0) == 0
+}
