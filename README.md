@@ -71,7 +71,7 @@ Lengths are in millimeters and angles in degrees. z runs along the guide's axis,
   measured from +x round to +y.
 - A part's **depth** is the z of the plug's origin when that part first touches its face. A contact's
   **margin** is its depth less the shield's, so a negative one fails. Depths are rounded to the
-  nanometer before they're compared.
+  nanometer before they're compared, and two that are within a picometer always tie.
 
 ## What's proved
 
@@ -81,7 +81,9 @@ Each proof is about runs that finish without a panic.
 - The samples include the straight-in tilt and one full, evenly spaced ring at the cone's edge, and
   no ring index and step appear twice.
 - At each sampled or refined tilt, every tip gets its own depth at that tilt, and the shield gets that
-  of its earliest corner. The geometry that gives a point its depth is only tested.
+  of its earliest corner. The exception is a tie that rounding has parted by a nanometer, where the tip
+  gets the shield's depth. Spotting a tie, and the geometry that gives a point its depth, are only
+  tested.
 - Each contact's refined tilt comes from a search of that contact's margin, which starts at its worst
   sample. The search itself is only tested.
 - A tilt fails exactly when some tip's depth is smaller than the shield's, and a design passes

@@ -4,11 +4,16 @@ import vectors { Vec2, Vec3, vec3 }
 import extra/dual { Elementary }
 import extra/space { Quat }
 import ./cone { Tilt }
-import ./design { Design, Face }
+import ./design { Contact, Design, Face, Shield }
 
-// Depths are rounded to the nanometer before they're compared. So a tie isn't decided by the noise
-// of floats, and the numbers that are printed are the ones that were judged.
+// Depths are rounded to the nanometer before they're compared, so the numbers that are printed are
+// the ones that were judged.
 pub type Millimeters = Decimal(6)
+
+const nanometer: Millimeters = 0.000001
+
+// Depths that are closer than this picometer before rounding differ only by the noise of floats.
+const noise = 1e-9
 
 // How far the plug's origin has moved along the guide's axis.
 pub type Depth = Millimeters where -10_000_000_000 <= it <= 10_000_000_000
@@ -48,7 +53,8 @@ pub fn measure(plug: Design, tilt: Tilt) -> Reading {
 
   // Each tip is measured against its own face, and the shield by its earliest corner.
   claim every index, contact in plug.contacts {
-    result.tips[index] == depth_of(rotation(lean_vector(tilt)), contact.tip, contact.face)
+    result.tips[index]
+      == tip_depth(rotation(lean_vector(tilt)), contact, plug.shield, result.shield)
   }
 
   claim every corner in plug.shield.corners {
@@ -64,8 +70,29 @@ pub fn measure(plug: Design, tilt: Tilt) -> Reading {
   // A straight edge meets a plane at one of its ends first, so only the corners need trying.
   shield = plug.shield.corners.map(corner => depth_of(turn, corner, plug.shield.face)).min()
     else panic("a shield has a corner")
-  tips = plug.contacts.map(contact => depth_of(turn, contact.tip, contact.face))
+  tips = plug.contacts.map(contact => tip_depth(turn, contact, plug.shield, shield))
   Reading { tilt, shield, tips }
+}
+
+// If a tie is halfway between two nanometers, noise can round the tip one way and the shield the
+// other. The tip then gets the shield's depth.
+fn tip_depth(turn: Quat<F64>, contact: Contact, shield: Shield, shield_depth: Depth) -> Depth {
+  // A tip keeps its own depth, unless it's a nanometer from the shield's and ties with it.
+  spec own = depth_of(turn, contact.tip, contact.face)
+  claim result == own
+    or (result == shield_depth
+      and (own - result).abs() == nanometer
+      and ties(turn, contact, shield))
+
+  depth = depth_of(turn, contact.tip, contact.face)
+  is_parted = (depth - shield_depth).abs() == nanometer and ties(turn, contact, shield)
+  if is_parted { shield_depth } else { depth }
+}
+
+fn ties(turn: Quat<F64>, contact: Contact, shield: Shield) -> Bool {
+  earliest = shield.corners.map(corner => travel(turn, corner, shield.face)).min()
+    else panic("a shield has a corner")
+  (travel(turn, contact.tip, contact.face) - earliest).abs() < noise
 }
 
 // Returns how much deeper one contact touches than the shield. It's negative if the tip is first.

@@ -31,6 +31,12 @@ test "a tie passes at a depth that's halfway between two nanometers" {
   expect reading.margin() == 0 and not reading.is_failing()
 }
 
+test "a tip that's only just early isn't taken for a tie" {
+  // They're a hundredth of a nanometer apart, and round to different nanometers.
+  plug = flat_plug(5.0, [vec3(0.0, 0.0, 0.000000495)], [vec3(1.0, 0.0, 0.000000505)])
+  expect measure(plug, straight).margin() == -0.000001
+}
+
 test "a tip that's a nanometer early fails" {
   plug = flat_plug(5.0, [vec3(0.0, 0.0, 0.0)], [vec3(1.0, 0.0, -1.0), vec3(2.0, 0.0, 0.000001)])
   reading = measure(plug, straight)
