@@ -70,6 +70,9 @@ fn run(options: Options) -> Bool {
 
   claim if succeeds { last sweep.run returned swept and result == swept.passes() }
 
+  // The file that every save is checked against is the one that the user named.
+  claim before io.save(path, _) { io.is_same_file(path, options.design.path()) returned false }
+
   source = io.read(options.design.path()) catch e { fail Failure.bad_input("{e}") }
   plug = design.parse(source) catch e {
     fail Failure.bad_input("{options.design.text()}: {e.message}")
