@@ -8,7 +8,9 @@
    whole plane here, and each part names the face that it mates with. So the tool doesn't notice a
    shield that lands beside its face, or a tip that lands on a neighbor's.
 3. **Can the plug roll or slide in its guide?** The spec only speaks of tilt. The plug here pivots
-   about its own origin, with no roll, and that origin travels along the guide's axis.
+   about its own origin, with no roll, and that origin travels along the guide's axis. That
+   matters on a sloped face: examples/boxed.json would lose 0.024 mm of margin to a roll of 2°, and
+   0.04 mm to a slide of 0.2 mm.
 
 ## Rules that must always hold
 1. Every tilt that's checked, sampled or refined, lies inside the cone.
@@ -36,10 +38,11 @@
 - A contact's Result is FAIL if it touches before the shield at any tilt that was checked, even if
   it's safe at the design's worst tilt.
 - The views are saved whether the design passes or fails, and replace earlier ones, but never the
-  design itself. If they can't be saved, no report is printed.
+  design itself. If they can't be saved, no report is printed, and the folder may hold a new side
+  view beside an old end view.
 - The views mark every corner of the shield that touches within a nanometer of the first. The length
   of the plug's body in them is made up, since a design doesn't give one.
 - Control characters in a name are shown as U+FFFD in the report, as are those that XML forbids in
   the views.
 - Every sample is kept in memory. The largest grid takes about 500 MB with five contacts, and 1.8 GB
-  with `--samples`.
+  with `--samples`. Each further contact adds about 30 MB.

@@ -35,7 +35,8 @@ The views are saved as views/side.svg and views/end.svg. examples/boxed.json is 
 | `--steps N` | Tilts around each ring, from 4 to 3600, and 72 by default |
 | `--samples` | Also lists every sampled tilt, marked `ok` or `FAIL` |
 
-It exits with 0 if the design passes, 1 if it fails, 2 for bad input and 3 if output was lost.
+It exits with 0 if the design passes, 1 if it fails, 2 for bad input and 3 if output was lost. If
+the program that reads its report quits early, as `head` may, it ends quietly with 141.
 
 **Refining searches the whole cone,** so a coarse grid finds the same worst margin as a fine one, give
 or take a nanometer of rounding. For example, examples/narrow.json fails by 0.003541 mm at a lean of
@@ -68,7 +69,8 @@ Lengths are in millimeters and angles in degrees. z runs along the guide's axis,
   origin. The edge runs straight between its points and back to the first, unless you add
   `"open": true`. Give a round shield as a polygon. The shield can have a `"name"` too.
 - A tilt **leans** by an angle from the axis, with the plug's nose **toward** a direction that's
-  measured from +x round to +y.
+  measured from +x round to +y. The plug doesn't roll or slide sideways, so allow for that yourself if
+  a face slopes.
 - A part's **depth** is the z of the plug's origin when that part first touches its face. A contact's
   **margin** is its depth less the shield's, so a negative one fails. Depths are rounded to the
   nanometer before they're compared, and two that are within a picometer always tie.
