@@ -38,10 +38,10 @@ The views are saved as views/side.svg and views/end.svg. examples/boxed.json is 
 It exits with 0 if the design passes, 1 if it fails, 2 for bad input and 3 if output was lost. If
 the program that reads its report quits early, as `head` may, it ends quietly with 141.
 
-**Refining searches the whole cone,** so a coarse grid finds the same worst margin as a fine one, give
-or take a nanometer of rounding. For example, examples/narrow.json fails by 0.003541 mm at a lean of
+**Refining searches the whole cone,** so a coarse grid finds the same worst margin as a fine one, apart
+from rounding in the last digit. For example, examples/narrow.json fails by 0.003541 mm at a lean of
 only 0.954°, and `--rings 3 --steps 4` finds that, though all of its samples pass. That the search
-misses nothing is tested, and not proved.
+always ends and misses nothing is tested, and not proved.
 
 ## A design
 
