@@ -1,16 +1,7 @@
 # Notes
 
 ## Open questions about the spec
-1. **Should a tie pass?** The spec wants the shield to mate *before* any signal contact, but marks a
-   tilt as failing only when a tip touches at a *smaller* depth. We follow the second, so a margin
-   of zero passes, and the verdict says that there's no margin.
-2. **Does a mating face have edges?** The spec doesn't say what shape a face has. Each one is a
-   whole plane here, and each part names the face that it mates with. So the tool doesn't notice a
-   shield that lands beside its face, or a tip that lands on a neighbor's.
-3. **Can the plug roll or slide in its guide?** The spec only speaks of tilt. The plug here pivots
-   about its own origin, with no roll, and that origin travels along the guide's axis. That
-   matters on a sloped face: examples/boxed.json would lose 0.024 mm of margin to a roll of 2°, and
-   0.04 mm to a slide of 0.2 mm.
+None.
 
 ## Rules that must always hold
 1. Every tilt that's checked, sampled or refined, lies inside the cone.
@@ -18,28 +9,58 @@
    and step appear twice.
 3. A tilt is marked failing exactly when some signal tip touches at a smaller depth than the shield.
 4. The reported worst margin is the smallest margin over all the samples and the refined tilt.
-5. A design never passes if a tip touched before the shield at any tilt that was checked.
+5. A design never passes if a signal tip touched before the shield at any tilt that was checked.
 6. No tilt in the cone has a margin that's lower than the reported one by more than rounding and the
    search's tolerance, whatever the grid.
-7. No name can add markup to an SVG.
+7. No name, a stage's included, can add markup to an SVG.
+8. A design with an order passes only if no contact is early at any tilt in the cone, to the search's
+   tolerance, whatever the grid.
+9. A lag that equals its gap passes, and rounding never decides that.
+10. A design without an order gets a report that says nothing of stages or lags.
 
 ## Other rules
+- The owner has settled three limits: a tie passes, faces are whole planes, and the plug neither rolls
+  nor slides. So the tool doesn't notice a part that lands beside its face. On a sloped face, roll and
+  slide cost margin: examples/boxed.json would lose 0.024 mm to a roll of 2°, and 0.04 mm to a slide
+  of 0.2 mm.
 - A half-angle is at least 0 and under 90 degrees. Lengths are within ±1,000,000 mm and slopes within
   ±1,000, so that every depth can be counted in nanometers.
 - A design is refused if it has an unknown field, a blank name, two parts or two faces with one name,
   a part whose face isn't listed, no contacts or an empty edge.
-- Every contact is a signal contact, whatever it's named.
+- It's also refused for an empty order, a blank or repeated stage name, a stage without contacts, a
+  contact whose stage is missing or unlisted, a stage without an order, a `needs` other than `all` or
+  `any`, a gap out of range, a gap above zero with nothing to wait for, or no signal tip. A stage may
+  share its name with a part or a face.
+- A gap's range is checked as it's written. It's then rounded as depths are, with a half going to the
+  even nanometer, so a gap that rounds to zero needs nothing to wait for.
+- A contact is a signal tip, whatever it's named, unless its stage says `"signal": false`. The others
+  are left out of the margins, their table and the count of failing samples. side.svg and end.svg
+  mark them, with no margin and never in red.
+- A contact waits for every earlier stage, and a signal tip for the shield too. It's early if its lag
+  behind the last of those is less than its stage's gap.
+- A lag that's within a picometer of its gap is given as the gap, even where the two rounded depths
+  are a nanometer more or less apart.
+- "Waits for" names what's made last at its row's tilt. Ties go to the shield, then the earliest
+  stage, then the contact that's listed first.
+- The tightest contact has the least worst lag minus gap, and is the first listed in a tie. The verdict
+  names it, unless a signal tip touches before the shield.
 - Each contact is refined separately, and the worst of those tilts is reported as the refined tilt.
 - The search's tolerance is 0.1 nm. It grows once a tip is about a meter from the shield, or nearer
   on a very steep face, and is then about a ten-billionth of that distance times the slope.
 - Of tilts with equal margins, the innermost sample is reported, and then the one with the lowest
-  step. A refined tilt has to be worse than every sample to be reported as the worst.
+  step. A refined tilt has to be worse than every sample to be reported as the worst. The same goes for
+  a contact's lags. These are also checked at the tilts that were refined for the margins, but the
+  tilts that were refined for the lags never change a margin.
 - Of tips that touch first together, the one that's listed first is named.
 - A contact's Result is FAIL if it touches before the shield at any tilt that was checked, even if
   it's safe at the design's worst tilt.
 - The views are saved whether the design passes or fails, and replace earlier ones, but never the
-  design itself. If they can't be saved, no report is printed, and the folder may hold a new side
-  view beside an old end view.
+  design itself. If they can't be saved, no report is printed, and the folder may hold new views
+  beside old ones. All of a run's views carry its report's verdict.
+- Only a design with an order saves order-side.svg and order-end.svg. One without leaves any earlier
+  ones as they are, with their old verdict.
+- In a side view, each of the contacts' faces has its own mix of color and dashes, until they repeat
+  after 40 faces. No leader line runs under another part's tag.
 - The views mark every corner of the shield that touches within a nanometer of the first. The length
   of the plug's body in them is made up, since a design doesn't give one.
 - Control characters in a name are shown as U+FFFD in the report, as are those that XML forbids in
