@@ -41,6 +41,7 @@ const border = 30.0
 const row_height = 24.0
 const tag_pitch = 26.0
 const tag_room = 56.0
+const tag_stem = 18.0
 const name_column = 235.0
 const least_plot_width = 640.0
 const most_plot_height = 520.0
@@ -63,6 +64,12 @@ fn Sheet.plot(self, top: F64) -> Plot {
   Plot { left: border, top, size, center: bounds.center().xy(), pixels_per_mm }
 }
 
+// The more tags there are below the drawing, the further their lines fan out. This extra height
+// keeps those lines steep enough to follow.
+fn Sheet.fan_room(self) -> F64 {
+  1.5 * F64(@markers.count(marker => marker.tag is not none and not marker.at.y > @tags_above))
+}
+
 pub fn Sheet.svg(self) -> Text {
   // Nothing is added after the document's proof ends.
   claim result == @document().xml()
@@ -81,7 +88,7 @@ fn Sheet.document(self) -> Html {
 
   heading_bottom = 44.0 + 20.0 * F64(@notes.size)
   plot = @plot(heading_bottom + tag_room)
-  scale_y = plot.top + plot.size.y + tag_room + 16.0
+  scale_y = plot.top + plot.size.y + @fan_room() + tag_room + 16.0
   key_at = vec2(plot.left + plot.size.x + 50.0, plot.top - 16.0)
 
   var right = border + text_width(@title, 18.0)
@@ -137,7 +144,7 @@ fn Sheet.drawing(self, plot: Plot) -> Html {
   below = @markers.filter(marker => not marker.at.y > @tags_above)
   prove tag_delimiters(above) + tag_delimiters(below) == tag_delimiters(@markers)
   html.add(tags(plot, above, plot.top - 30.0))
-  html.add(tags(plot, below, plot.top + plot.size.y + 30.0))
+  html.add(tags(plot, below, plot.top + plot.size.y + @fan_room() + 30.0))
 
   spec before_rings = delimiters.count(html)
   for index, marker in @markers {
@@ -197,8 +204,10 @@ fn tags(plot: Plot, markers: [Marker], y: F64) -> Html {
     invariant delimiters.count(html)
       == index * Template.line.delimiters() + index * Template.badge.delimiters()
 
+    // The line turns before it reaches the row, so it can't run under the tags beside its own.
     at = vec2(xs[index], y)
-    html.add(line([points[index], at], :seam))
+    elbow = vec2(at.x, if y < plot.top { y + tag_stem } else { y - tag_stem })
+    html.add(line([points[index], elbow, at], :seam))
     if marker.tag is some(tag) { html.add(badge(at, tag, marker.pen)) }
   }
 

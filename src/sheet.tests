@@ -86,3 +86,44 @@ test "a ring is drawn where its stroke ends, and the scale bar is true" {
 test "crowded tags move apart, and stay on the plot" {
   expect spread([10.0, 10.0, 100.0, 195.0, 200.0], 200.0) == [10.0, 36.0, 100.0, 174.0, 200.0]
 }
+
+// Returns the points of each leader line. Its last is the center of its tag.
+fn leaders_in(svg: Str) -> List<List<Vec2<F64>>> {
+  svg.lines()
+    .filter(row => row.contains(Pen.seam.color))
+    .map(row => (row.split('"').get(1) else panic("it has points")).words().map(parse_point))
+}
+
+fn parse_point(text: Str) -> Vec2<F64> {
+  [x, y] = text.split(',').filter_map(number => number.to_float()) else panic("it has two numbers")
+  vec2(x, y)
+}
+
+fn distance_to_segment(point: Vec2<F64>, from: Vec2<F64>, to: Vec2<F64>) -> F64 {
+  along = ((point - from).dot(to - from) / (to - from).length_squared()).clamp(0.0, 1.0)
+  (point - from.mix(to, along)).length()
+}
+
+test "no leader line runs under another pin's tag, with two rows of twelve" (
+  places: [(u8, Bool); 24],
+) {
+  // Seen along its length, a row is bunched up at one spot. The tags go below, or above.
+  scale = each(0.0, 0.004, 0.03)
+  var drawn = Sheet { ..sheet_with("A"), markers: [], tags_above: each(9.0, -9.0) }
+  for (x, is_upper) in places {
+    at = vec2(F64(x) * scale, if is_upper { 2.0 } else { 0.0 })
+    drawn.markers.push(Marker { at, pen: :safe, tag: "A" })
+  }
+
+  leaders = leaders_in(drawn.svg())
+  expect leaders.size == 24
+  for own, leader in leaders {
+    for other, path in leaders {
+      if other == own { continue }
+      for index in 1..leader.size {
+        // A tag's radius is 10.5.
+        expect distance_to_segment(path[path.size - 1], leader[index - 1], leader[index]) > 15.0
+      }
+    }
+  }
+}
