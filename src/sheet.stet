@@ -7,17 +7,46 @@ import vectors { Vec2, Vec3, vec2 }
 import extra/space { Bounds }
 import ./delimiters
 
-pub table Pen  | color: Str | width: F64 | dashes: Str | fill_opacity: F64 {
-  body         | "#7d8da1"  | 0.0        | "none"      | 0.06
-  seam         | "#b4bfcc"  | 1.0        | "none"      | 0.0
-  shield       | "#1f5fa8"  | 2.5        | "none"      | 0.0
-  safe         | "#1b7f4b"  | 3.0        | "none"      | 0.0
-  early        | "#c62828"  | 3.0        | "none"      | 0.0
-  shield_face  | "#7fa9dc"  | 2.0        | "none"      | 0.15
-  contact_face | "#d39a2c"  | 2.0        | "none"      | 0.15
-  axis         | "#8a94a0"  | 1.0        | "12 3 2 3"  | 0.0
-  travel       | "#55606c"  | 1.0        | "2 3"       | 0.0
-  arrow        | "#333c46"  | 1.5        | "none"      | 0.0
+pub type Pen =
+  | body
+  | seam
+  | shield
+  | safe
+  | early
+  | shield_face
+  | contact_face(Size)  // Each number looks different.
+  | axis
+  | travel
+  | arrow
+
+data Style { color: Str, width: F64, dashes: Str = "none", fill_opacity: F64 = 0.0 }
+
+// None of these is red. Their sizes have no common factor, so every mix of the two gets used.
+const face_colors = [
+  "#d39a2c", "#7b3fb0", "#00a3ad", "#6b4a2b", "#d966c9", "#8fa31e", "#2b2f77", "#5f6b66",
+]
+
+// Dashes also let a face show through another that's level with it.
+const face_dashes = ["34 6", "11 7", "1 6", "20 6 1 6", "4 10"]
+
+fn Pen.style(self) -> Style {
+  match self {
+    :body => Style { color: "#7d8da1", width: 0.0, fill_opacity: 0.06 }
+    :seam => Style { color: "#b4bfcc", width: 1.0 }
+    :shield => Style { color: "#1f5fa8", width: 2.5 }
+    :safe => Style { color: "#1b7f4b", width: 3.0 }
+    :early => Style { color: "#c62828", width: 3.0 }
+    :shield_face => Style { color: "#7fa9dc", width: 2.0, fill_opacity: 0.15 }
+    :contact_face(number) => Style {
+      color: face_colors[number % face_colors.size],
+      width: 2.0,
+      dashes: face_dashes[number % face_dashes.size],
+      fill_opacity: 0.15,
+    }
+    :axis => Style { color: "#8a94a0", width: 1.0, dashes: "12 3 2 3" }
+    :travel => Style { color: "#55606c", width: 1.0, dashes: "2 3" }
+    :arrow => Style { color: "#333c46", width: 1.5 }
+  }
 }
 
 // Points are in millimeters, with y up.
@@ -166,9 +195,10 @@ fn pixels(x: F64) -> Text { x.to_fixed(2) }
 fn line(points: [Vec2<F64>], pen: Pen) -> Html {
   claim delimiters.count(result) == Template.line.delimiters()
 
+  style = pen.style()
   path = points.map(point => "{pixels(point.x)},{pixels(point.y)}").join(" ")
   """
-    <polyline points="{path}" stroke="{pen.color}" stroke-width="{pen.width}" stroke-dasharray="{pen.dashes}" fill="{pen.color}" fill-opacity="{pen.fill_opacity}"/>
+    <polyline points="{path}" stroke="{style.color}" stroke-width="{style.width}" stroke-dasharray="{style.dashes}" fill="{style.color}" fill-opacity="{style.fill_opacity}"/>
 
     """
 }
@@ -177,7 +207,7 @@ fn ring(at: Vec2<F64>, pen: Pen) -> Html {
   claim delimiters.count(result) == Template.ring.delimiters()
 
   """
-    <circle class="touch" cx="{pixels(at.x)}" cy="{pixels(at.y)}" r="5" fill="white" fill-opacity="0.6" stroke="{pen.color}" stroke-width="2"/>
+    <circle class="touch" cx="{pixels(at.x)}" cy="{pixels(at.y)}" r="5" fill="white" fill-opacity="0.6" stroke="{pen.style().color}" stroke-width="2"/>
 
     """
 }
@@ -186,7 +216,7 @@ fn badge(at: Vec2<F64>, tag: Str, pen: Pen) -> Html {
   claim delimiters.count(result) == Template.badge.delimiters()
 
   """
-    <circle cx="{pixels(at.x)}" cy="{pixels(at.y)}" r="10.5" fill="{pen.color}"/>
+    <circle cx="{pixels(at.x)}" cy="{pixels(at.y)}" r="10.5" fill="{pen.style().color}"/>
     <text x="{pixels(at.x)}" y="{pixels(at.y + 4.0)}" text-anchor="middle" font-size="11" fill="white">{tag}</text>
 
     """
@@ -249,7 +279,7 @@ fn key_table(rows: [KeyRow], at: Vec2<F64>) -> Html {
       html.add(line([end - vec2(40.0, 0.0), end], row.pen))
     }
 
-    color = if row.pen is :early { row.pen.color } else { "#1c232b" }
+    color = if row.pen is :early { row.pen.style().color } else { "#1c232b" }
     html.add(key_text(start, row.depth, row.margin, row.name, color))
   }
 

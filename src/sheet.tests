@@ -90,7 +90,7 @@ test "crowded tags move apart, and stay on the plot" {
 // Returns the points of each leader line. Its last is the center of its tag.
 fn leaders_in(svg: Str) -> List<List<Vec2<F64>>> {
   svg.lines()
-    .filter(row => row.contains(Pen.seam.color))
+    .filter(row => row.contains(Pen.seam.style().color))
     .map(row => (row.split('"').get(1) else panic("it has points")).words().map(parse_point))
 }
 
@@ -126,4 +126,13 @@ test "no leader line runs under another pin's tag, with two rows of twelve" (
       }
     }
   }
+}
+
+test "forty faces all look different, and none like the shield's or an early tip" {
+  pens = List.filled_by(40, number => Pen.contact_face(number))
+  expect Set.of(pens.map(pen => "{pen.style().color} {pen.style().dashes}")).size == 40
+  expect Set.of(pens[..8].map(pen => pen.style().color)).size == 8
+
+  other = each(Pen.shield_face, Pen.shield, Pen.safe, Pen.early)
+  expect pens.all(pen => pen.style().color != other.style().color)
 }

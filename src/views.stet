@@ -22,8 +22,8 @@ pub fn side(plug: Design, reading: Reading) -> Sheet {
   strokes.append(plug_strokes(plug, reading, posed, camera))
 
   var key = key_rows(plug, reading)
-  for face in faces_of(plug) {
-    key.push(KeyRow { pen: face_pen(plug, face), tag: none, name: face.name })
+  for position, face in faces_of(plug) {
+    key.push(KeyRow { pen: face_pen(position), tag: none, name: face.name })
   }
 
   key.push(KeyRow { pen: :axis, tag: none, name: "guide's axis" })
@@ -121,7 +121,7 @@ fn plug_strokes(plug: Design, reading: Reading, posed: Scene, camera: Mat4<F64>)
   strokes
 }
 
-// Returns the faces that some part mates with.
+// Returns the faces that some part mates with. The shield's is first.
 fn faces_of(plug: Design) -> List<Face> {
   var faces: List<Face> = [plug.shield.face]
   for contact in plug.contacts { faces.push_unique(contact.face) }
@@ -133,7 +133,7 @@ fn face_strokes(plug: Design, posed: Scene, toward: Vec2<F64>, camera: Mat4<F64>
   padding = (posed.plug_axis.1 - posed.plug_axis.0).length() / 6.0
   turned_back = vec2(toward.x, -toward.y)
   var strokes = List<Stroke>()
-  for face in faces_of(plug) {
+  for position, face in faces_of(plug) {
     var pins = if face == plug.shield.face { copy posed.corners } else { [] }
     for index, contact in plug.contacts {
       if contact.face == face { pins.push(posed.contacts[index]) }
@@ -144,18 +144,27 @@ fn face_strokes(plug: Design, posed: Scene, toward: Vec2<F64>, camera: Mat4<F64>
     Bounds { low, high } = Bounds.from_points(in_view).expand(padding)
     outline = [low.xy(), vec2(high.x, low.y), high.xy(), vec2(low.x, high.y), low.xy()]
     patch = outline.map(corner => point_on(face, corner.rotate(toward)))
-    strokes.push(stroke(camera, patch, face_pen(plug, face)))
+    strokes.push(flattened(stroke(camera, patch, face_pen(position))))
   }
 
   strokes
+}
+
+// Returns a patch that's seen edge on as one line. Its near and far sides would otherwise fill the
+// gaps between each other's dashes.
+fn flattened(take patch: Stroke) -> Stroke {
+  [a, b, c, d, _] = copy patch.points else panic("a patch is a closed outline with four corners")
+  if (d - a).length() < (b - a).length() / 300.0 { patch.points = [a.mix(d, 0.5), b.mix(c, 0.5)] }
+  patch
 }
 
 fn point_on(face: Face, at: Vec2<F64>) -> Vec3<F64> {
   Vec3.of(at, face.z + face.slope_x * at.x + face.slope_y * at.y)
 }
 
-fn face_pen(plug: Design, face: Face) -> Pen {
-  if face == plug.shield.face { :shield_face } else { :contact_face }
+// The position is among those that `faces_of` returns.
+fn face_pen(position: Size) -> Pen {
+  if position == 0 { :shield_face } else { :contact_face(position - 1) }
 }
 
 fn contact_pen(reading: Reading, contact: Int) -> Pen {

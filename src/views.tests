@@ -53,10 +53,24 @@ test "the side view draws each face at its own depth and slope, and names it" {
   drawn = side(plug, touch.measure(plug, Tilt { lean: 10.0, toward: 0.0 }))
 
   (pen, name, z, slope) =
-    each((Pen.shield_face, "flat", 5.0, 0.0), (Pen.contact_face, "ramp", 7.0, 0.5))
+    each((Pen.shield_face, "flat", 5.0, 0.0), (Pen.contact_face(0), "ramp", 7.0, 0.5))
   [outline] = drawn.strokes.filter(line => line.pen == pen) else panic("a face is drawn once")
   for point in outline.points { expect (z + slope * point.x + point.y).abs() < 1e-9 }
   expect drawn.key.has(KeyRow { pen, tag: none, name })
+}
+
+test "each face has a pen of its own, and one that's seen edge on is a single line" {
+  var plug = flat_plug(10.0, [vec3(-2.0, 0.0, 0.0)], List.filled(4, vec3(1.0, 0.0, -1.0)))
+  plug.contacts[0].face = Face { name: "upper", z: 7.0 }
+  plug.contacts[1].face = Face { name: "lower", z: 7.0 }
+  plug.contacts[2].face = Face { name: "upper", z: 7.0 }
+  plug.contacts[3].face = Face { name: "ramp", z: 7.0, slope_y: 0.5 }
+  drawn = side(plug, touch.measure(plug, Tilt { lean: 10.0, toward: 0.0 }))
+
+  (number, name, points) = each((0, "upper", 2), (1, "lower", 2), (2, "ramp", 5))
+  pen = Pen.contact_face(number)
+  expect drawn.key.has(KeyRow { pen, tag: none, name })
+  expect drawn.strokes.filter(line => line.pen == pen).map(line => line.points.size) == [points]
 }
 
 test "the end view's arrow points where the nose leans" {
