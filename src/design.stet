@@ -1,4 +1,5 @@
-// A connector's geometry, and the JSON file that describes it. Lengths are in millimeters.
+// A connector's geometry and mating order, and the JSON file that describes them. Lengths are in
+// millimeters.
 //
 // Faces are in the socket's frame, where z runs along the guide's axis and into the socket. Tips
 // and the shield's edge are in the plug's frame, which is the same when the plug is straight and at
@@ -12,34 +13,67 @@ import ./cone { HalfAngle }
 pub type Length = F64 where -1e6 <= it <= 1e6, "must be from -1000000 to 1000000 mm"
 pub type Slope = F64 where -1e3 <= it <= 1e3, "must be from -1000 to 1000"
 
+// Depths are rounded to the nanometer before they're compared, so the numbers that are printed are
+// the ones that were judged.
+pub type Millimeters = Decimal(6)
+
+pub type Gap = Millimeters where 0 <= it <= 1_000_000
+
 pub type Name = Text where not unicode.trim(it).is_empty(), "can't be blank"
 
 // A plane that crosses the guide's axis at `z`, and recedes by its slopes along x and y.
 pub data Face is Json { name: Name, z: Length, slope_x: Slope = 0.0, slope_y: Slope = 0.0 }
 
-pub data Contact { name: Name, face: Face, tip: Vec3<F64> }
+pub data Contact {
+  name: Name,
+  face: Face,
+  tip: Vec3<F64>,
+  stage: Size = 0,  // a position in the design's order, if it has one
+}
+
+// A stage is made when all of its contacts have touched, or when any has.
+pub type Needs = all | any
+
+pub data Stage {
+  name: Name,
+  needs: Needs = :all,
+  gap: Gap = 0,            // the least lag that its contacts need
+  is_signal: Bool = true,  // whether they wait for the shield
+}
 
 // The leading edge runs straight from corner to corner, and back to the first unless it's open.
 pub data Shield { name: Name, face: Face, corners: List<Vec3<F64>>, is_open: Bool }
   where corners.size > 0
 
-pub data Design { name: Name, half_angle: HalfAngle, shield: Shield, contacts: List<Contact> }
-  where contacts.size > 0
+pub data Design {
+  name: Name,
+  half_angle: HalfAngle,
+  shield: Shield,
+  contacts: List<Contact>,
+  order: List<Stage> = [],  // earliest first, and empty if the design has none
+} where contacts.size > 0
 
 type Point = [Length; 3]
 type Edge = List<Point> where it.size > 0, "needs at least one point"
 type ContactEntries = List<ContactEntry> where it.size > 0, "needs at least one contact"
+type StageEntries = List<StageEntry> where it.size > 0, "needs at least one stage"
+type GapEntry = F64 where 0.0 <= it <= 1e6, "must be from 0 to 1000000 mm"
 
-data ContactEntry { name: Name, face: Name, tip: Point }
+data StageEntry { name: Name, needs: Needs = :all, gap: GapEntry = 0.0, signal: Bool = true }
+data ContactEntry { name: Name, face: Name, tip: Point, stage: Text? }
 data ShieldEntry { name: Name = "Shield", face: Name, edge: Edge, open: Bool = false }
 
-data DesignFile is Json {
+data DesignFile {
   name: Name = "Plug",
   half_angle: HalfAngle,
   faces: List<Face>,
   shield: ShieldEntry,
+  order: StageEntries?,
   contacts: ContactEntries,
 }
+
+ContactEntry is Json { null_is_none = false }
+DesignFile is Json { null_is_none = false }
 
 pub data Invalid { message: Text }
 
@@ -56,13 +90,56 @@ pub fn parse(source: [u8]) -> Design {
     is_open: file.shield.open,
   }
 
+  order = if file.order is some(entries) { entries.map(to_stage) } else { [] }
+  refuse_repeats("stages", order.map(stage => stage.name))
+
   contacts = file.contacts.map(entry => Contact {
     name: entry.name,
     face: file.face_for(entry.name, entry.face),
     tip: to_vector(entry.tip),
+    stage: stage_for(entry, order),
   })
 
-  Design { name: file.name, half_angle: file.half_angle, shield, contacts }
+  refuse_unsound_order(order, contacts)
+  Design { name: file.name, half_angle: file.half_angle, shield, contacts, order }
+}
+
+fn to_stage(entry: StageEntry) -> Stage {
+  gap = Millimeters.from_float(entry.gap, :half_even) else panic("a gap is in range")
+  Stage { name: entry.name, needs: entry.needs, gap, is_signal: entry.signal }
+}
+
+fn stage_for(contact: ContactEntry, order: [Stage]) -> Size {
+  name = json.quote(contact.name)
+  some(wanted) = contact.stage else {
+    if order.is_empty() { return 0 }
+    fail Invalid { message: "{name} has no stage, but the design has an order" }
+  }
+
+  if order.is_empty() {
+    fail Invalid { message: "{name} has a stage, but the design has no order" }
+  }
+
+  order.find_where(stage => stage.name == wanted) else fail Invalid {
+    message: "{name} is in stage {json.quote(wanted)}, which isn't in the order",
+  }
+}
+
+fn refuse_unsound_order(order: [Stage], contacts: [Contact]) {
+  first = order.first() else return
+  for position, stage in order {
+    if not contacts.any(contact => contact.stage == position) {
+      fail Invalid { message: "stage {json.quote(stage.name)} has no contacts" }
+    }
+  }
+
+  if first.gap > 0 and not first.is_signal {
+    fail Invalid { message: "stage {json.quote(first.name)} has a gap, but nothing to wait for" }
+  }
+
+  if not order.any(stage => stage.is_signal) {
+    fail Invalid { message: `there's no signal tip, since every stage has "signal": false` }
+  }
 }
 
 fn refuse_repeats(kind: Str, names: [Name]) {

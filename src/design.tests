@@ -54,3 +54,69 @@ test "nothing can be missing or misspelled" {
   no_contacts = sample.cut_text(`"contacts"`).0 + `"contacts": []}`
   expect parse(no_contacts) fails Invalid { message: `"contacts": needs at least one contact` }
 }
+
+const stages = `{"name": "earth", "signal": false, "needs": "any"}, {"name": "data", "gap": 0.25}`
+
+// Returns the sample with an order, in which B comes before A.
+fn ordered() -> Text {
+  sample
+    .replace(`"contacts"`, `"order": [` + stages + `], "contacts"`)
+    .replace(`"name": "A"`, `"name": "A", "stage": "data"`)
+    .replace(`"name": "B"`, `"name": "B", "stage": "earth"`)
+}
+
+fn order_refusal(before: Str, after: Str) -> Text {
+  _ = parse(ordered().replace(before, after)) catch e { return e.message }
+  "accepted"
+}
+
+test "each contact is given the stage that it names" {
+  plug = parse(ordered())
+  expect plug.contacts.map(contact => contact.stage) == [1, 0]
+  expect plug.order == [
+    Stage { name: "earth", needs: :any, gap: 0, is_signal: false },
+    Stage { name: "data", needs: :all, gap: 0.25, is_signal: true },
+  ]
+}
+
+test "a gap is rounded to the nanometer" {
+  (written, gap) = each(
+    ("0.1234564", "0.123456"),
+    ("0.1234566", "0.123457"),
+    ("0.0000025", "0.000002"),
+    ("-0.0", "0.000000"),
+    ("1e6", "1000000.000000"),
+  )
+  plug = parse(ordered().replace(`"gap": 0.25`, `"gap": ` + written))
+  expect plug.order[1].gap.text() == gap
+}
+
+test "a stage has to be clear, and in range" {
+  expect order_refusal(stages, "") == `"order": needs at least one stage`
+  expect order_refusal(`"name": "data"`, `"name": " "`) == `"order[1].name": can't be blank`
+  expect order_refusal(`"name": "data"`, `"name": "earth"`) == `two stages are named "earth"`
+  expect order_refusal(`"any"`, each(`"most"`, `"Any"`, "1", "null")).contains("order[0].needs")
+  expect order_refusal(`"gap": 0.25`, each(`"gap": -1e-9`, `"gap": 1000000.1`))
+    == `"order[1].gap": must be from 0 to 1000000 mm`
+  expect order_refusal(`"gap"`, `"gpa"`).contains("gpa")
+}
+
+test "contacts and stages have to match" {
+  expect order_refusal(`, "stage": "data"`, "") == `"A" has no stage, but the design has an order`
+  expect order_refusal(`"stage": "data"`, `"stage": "dtaa"`)
+    == `"A" is in stage "dtaa", which isn't in the order`
+  expect order_refusal(`"stage": "earth"`, `"stage": "data"`) == `stage "earth" has no contacts`
+  expect refusal(`"name": "B"`, `"name": "B", "stage": "data"`)
+    == `"B" has a stage, but the design has no order`
+  expect refusal(`"name": "B"`, `"name": "B", "stage": null`).contains("contacts[1].stage")
+  expect refusal(`"contacts"`, `"order": null, "contacts"`).contains(`"order"`)
+}
+
+test "a gap needs something to wait for, and a design needs a signal tip" {
+  expect order_refusal(`"needs": "any"`, `"gap": 0.000001`)
+    == `stage "earth" has a gap, but nothing to wait for`
+  expect order_refusal(`"needs": "any"`, each(`"gap": 0`, `"gap": 0.0000004`)) == "accepted"
+  expect order_refusal(`"signal": false`, `"gap": 1`) == "accepted"  // It waits for the shield.
+  expect order_refusal(`"gap": 0.25`, `"signal": false`)
+    == `there's no signal tip, since every stage has "signal": false`
+}

@@ -1,8 +1,8 @@
 // Places the tilted plug in the socket's frame, stopped at its first touch, for the views to draw.
 import vectors { Vec3, vec3 }
 import extra/space { Bounds }
-import ./design { Design }
-import ./touch { Depth, Millimeters, Reading }
+import ./design { Design, Millimeters }
+import ./touch { Depth, Reading }
 
 // A tip, or a corner of the shield.
 pub data Pin {

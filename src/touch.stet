@@ -4,11 +4,7 @@ import vectors { Vec2, Vec3, vec3 }
 import extra/dual { Elementary }
 import extra/space { Quat }
 import ./cone { Tilt }
-import ./design { Contact, Design, Face, Shield }
-
-// Depths are rounded to the nanometer before they're compared, so the numbers that are printed are
-// the ones that were judged.
-pub type Millimeters = Decimal(6)
+import ./design { Contact, Design, Face, Millimeters, Shield }
 
 const nanometer: Millimeters = 0.000001
 
