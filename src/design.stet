@@ -53,6 +53,19 @@ pub data Design {
   order: List<Stage> = [],  // earliest first, and empty if the design has none
 } where contacts.size > 0
 
+// Whether a contact has to touch after the shield.
+pub fn Design.is_signal(self, contact: Contact) -> Bool {
+  @order.is_empty() or @order[contact.stage].is_signal
+}
+
+// Returns the design with just its signal tips. They're the only contacts that have margins.
+pub fn Design.signals(self) -> Design {
+  claim identical(result.half_angle, @half_angle) and identical(result.shield, @shield)
+  claim identical(result.contacts, @contacts.filter(contact => @is_signal(contact)))
+
+  Design { ..self, contacts: @contacts.filter(contact => @is_signal(contact)), order: [] }
+}
+
 type Point = [Length; 3]
 type Edge = List<Point> where it.size > 0, "needs at least one point"
 type ContactEntries = List<ContactEntry> where it.size > 0, "needs at least one contact"

@@ -5,12 +5,11 @@
 import cli
 import io
 import system
+import ./check { Check }
 import ./cone { Rings, Steps }
-import ./design { Design }
+import ./design
 import ./report
 import ./sheet
-import ./sweep
-import ./touch { Reading }
 import ./views
 
 // Finds the worst tilt at which a plug's signal tip touches before its shield.
@@ -31,13 +30,13 @@ type Failure = bad_input(Text) | write_failed(Text)
 claim before io.save(_, contents) { last sheet.Sheet.svg returned svg and contents == svg.bytes }
 claim never uses files except [files.read, io.make_folders, io.save]
 
-fn save_views(plug: Design, worst: Reading, folder: Path, design_file: Path) {
+fn save_views(checked: Check, folder: Path, design_file: Path) {
   // The design is never replaced.
   claim before io.save(path, _) { io.is_same_file(path, design_file) returned false }
 
   // Both views are drawn at the worst tilt, and saved.
-  claim before views.side(_, reading) { identical(reading, worst) }
-  claim before views.end(_, reading) { identical(reading, worst) }
+  claim before views.side(_, subject) { identical(subject, views.margins(checked)) }
+  claim before views.end(_, subject) { identical(subject, views.margins(checked)) }
   claim if succeeds {
     views.side called and views.end called and io.save.calls.size == 2
   }
@@ -49,26 +48,29 @@ fn save_views(plug: Design, worst: Reading, folder: Path, design_file: Path) {
     fail Failure.bad_input("a view would overwrite the design, so choose another --out")
   }
 
-  io.save(side, views.side(plug, worst).svg())
-  io.save(end, views.end(plug, worst).svg())
+  margins = views.margins(checked)
+  io.save(side, views.side(checked.plug, margins).svg())
+  io.save(end, views.end(checked.plug, margins).svg())
 }
 
 // Returns whether the design passes.
 fn run(options: Options) -> Bool {
-  // The verdict, the views and the report all come from one sweep of the design that was read.
-  claim sweep.run.calls.size <= 1
-  claim before sweep.run(plug, rings, steps) {
+  // The verdict, the views and the report all come from one check of the design that was read.
+  claim check.run.calls.size <= 1
+  claim before check.run(plug, rings, steps) {
     rings == options.rings
       and steps == options.steps
       and last design.parse returned parsed
       and identical(plug, parsed)
   }
 
-  claim before save_views(_, drawn, _, _) {
-    last sweep.run returned swept and identical(drawn, swept.worst())
+  claim before save_views(drawn, _, _) {
+    last check.run returned checked and identical(drawn, checked)
   }
 
-  claim if succeeds { last sweep.run returned swept and result == swept.passes() }
+  claim if succeeds {
+    last check.run returned checked and result == checked.passes()
+  }
 
   // The file that every save is checked against is the one that the user named.
   claim before io.save(path, _) { io.is_same_file(path, options.design.path()) returned false }
@@ -78,20 +80,20 @@ fn run(options: Options) -> Bool {
     fail Failure.bad_input("{options.design.text()}: {e.message}")
   }
 
-  swept = sweep.run(plug, options.rings, options.steps)
+  checked = check.run(plug, options.rings, options.steps)
   folder: Path = if options.out is some(out) { out.path() } else { "views" }
-  save_views(plug, swept.worst(), folder, options.design.path()) catch io.Error(e) {
+  save_views(checked, folder, options.design.path()) catch io.Error(e) {
     fail Failure.write_failed("the views weren't saved: {e}")
   }
 
   io.with_stdout(print => {
-    print(report.summary(plug, swept))
-    if options.samples { print("\n" + report.sample_table(plug, swept)) }
+    print(report.summary(checked))
+    if options.samples { print("\n" + report.sample_table(checked)) }
   }) catch e {
     fail Failure.write_failed("the report is incomplete: {e}")
   }
 
-  swept.passes()
+  checked.passes()
 }
 
 fn report_error(exit_code: u8, message: Str) -> u8 {

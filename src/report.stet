@@ -1,18 +1,21 @@
 // The text that the command prints.
 import printf
 import unicode { Align }
+import ./check { Check }
 import ./cone { Tilt }
 import ./design { Design }
 import ./sweep { Sweep }
 import ./touch { Reading }
 
 // Returns the verdict, and the table of margins for each contact.
-pub fn summary(plug: Design, swept: Sweep) -> Text {
+pub fn summary(checked: Check) -> Text {
+  plug = checked.signals
+  swept = checked.margins
   grid = swept.grid
   worst = swept.worst()
   failing = swept.sampled.count(reading => reading.is_failing())
   lines: List<Text> = [
-    "{plug.name}: {verdict(plug, worst)}",
+    "{plug.name}: {verdict(checked)}",
     "",
     "Cone          {grid.half_angle}° half-angle, in {grid.rings.with_noun("ring", "rings")} of {grid.steps} steps",
     "Samples       {swept.samples.size}, with {failing} failing",
@@ -27,7 +30,9 @@ pub fn summary(plug: Design, swept: Sweep) -> Text {
   "{heading}\n\n{contact_table(plug, swept)}"
 }
 
-pub fn verdict(plug: Design, worst: Reading) -> Text {
+pub fn verdict(checked: Check) -> Text { shield_verdict(checked.signals, checked.margins.worst()) }
+
+fn shield_verdict(plug: Design, worst: Reading) -> Text {
   claim result.starts_with(
     if any tip in worst.tips { tip < worst.shield } { "FAIL" } else { "PASS" }
   )
@@ -107,8 +112,8 @@ fn contact_rows(plug: Design, swept: Sweep) -> List<List<Text>> {
 }
 
 // Returns a table with a row for each sampled tilt.
-pub fn sample_table(plug: Design, swept: Sweep) -> Text {
-  var rows = sample_rows(plug, swept)
+pub fn sample_table(checked: Check) -> Text {
+  var rows = sample_rows(checked.signals, checked.margins)
   rows.insert(0, ["Ring", "Step", "Lean", "Toward", "Margin", "First tip", "Result"])
   unicode.format_table(rows, List.filled(5, Align.right))
 }

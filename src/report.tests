@@ -1,4 +1,5 @@
 import vectors { vec3 }
+import ./design { Stage }
 import ./plugs { flat_plug }
 
 // The shield is a single point at the pivot, so each margin is worked out by hand as
@@ -18,7 +19,7 @@ fn four_tips() -> Design {
 
 test "each contact is judged at its own worst tilt, and a tie is ok" {
   plug = four_tips()
-  expect summary(plug, sweep.run(plug, 1, 4)) == """
+  expect summary(check.run(plug, 1, 4)) == """
     Plug: FAIL, P2 touches before Shield
 
     Cone          30° half-angle, in 1 ring of 4 steps
@@ -40,7 +41,7 @@ test "each contact is judged at its own worst tilt, and a tie is ok" {
 
 test "each sample is listed with its own first tip and mark" {
   plug = four_tips()
-  expect sample_table(plug, sweep.run(plug, 1, 4)) == """
+  expect sample_table(check.run(plug, 1, 4)) == """
     Ring  Step    Lean   Toward     Margin  First tip  Result
        0     0   0.000    0.000   0.000000  P1         ok
        1     0  30.000    0.000  -0.367949  P3         FAIL
@@ -55,7 +56,7 @@ test "a refined tilt that's no worse than a sample isn't reported as the worst" 
   // Both tips reach -0.5 mm, the first between samples and the second at one.
   tips = [vec3(0.6, 0.8, 0.0), vec3(-1.0, 0.0, 0.0)]
   plug = flat_plug(30.0, [vec3(0.0, 0.0, 0.0)], tips)
-  expect summary(plug, sweep.run(plug, 1, 4)).lines()[4..7] == [
+  expect summary(check.run(plug, 1, 4)).lines()[4..7] == [
     "Worst sample  -0.500000 mm, for P2 at 30.000° toward 0.000°",
     "Refined       -0.500000 mm, for P1 at 30.000° toward 233.130°",
     "Worst margin  -0.500000 mm, for P2 at 30.000° toward 0.000°",
@@ -69,11 +70,26 @@ test "one nanometer decides the verdict and the contact's mark" {
     (-0.000001, "Plug: PASS, Shield touches first\n", "  ok\n"),
   )
   plug = flat_plug(0.0, [vec3(0.0, 0.0, 0.0)], [vec3(1.0, 0.0, -1.0), vec3(2.0, 0.0, z)])
-  printed = summary(plug, sweep.run(plug, 1, 4))
+  printed = summary(check.run(plug, 1, 4))
   expect printed.starts_with(heading) and printed.ends_with(result)
 }
 
 test "a direction that rounds up to 360 is shown as 0" {
   expect tilt_text(Tilt { lean: 1.0, toward: 359.9996 }) == "1.000° toward 0.000°"
   expect tilt_text(Tilt { lean: 1.0, toward: 359.9994 }) == "1.000° toward 359.999°"
+}
+
+test "a contact that isn't a signal tip changes no margin, count or mark" {
+  var plug = four_tips()
+  plug.order = [Stage { name: "earth", is_signal: false }, Stage { name: "data", needs: :any }]
+  for edit contact in plug.contacts { contact.stage = 1 }
+  earth = design.Contact { name: "PE", face: plug.shield.face, tip: vec3(0.0, 0.0, 9.0) }
+  plug.contacts.insert(each(0, 2, 4), earth)
+
+  checked = check.run(plug, 1, 4)
+  plain = check.run(four_tips(), 1, 4)
+  expect summary(checked).starts_with(summary(plain))
+  for index, line in sample_table(plain).lines() {
+    expect sample_table(checked).lines()[index].starts_with(line)
+  }
 }

@@ -1,6 +1,7 @@
 // Draws the side and end views of a plug at one tilt.
 import vectors { Vec2, Vec3, vec2, vec3 }
 import extra/space { Bounds, Mat4 }
+import ./check { Check }
 import ./design { Design, Face }
 import ./report
 import ./scene { Scene }
@@ -9,8 +10,37 @@ import ./touch { Reading }
 
 const shield_tag = "S"
 
+// What a side view and its end view show.
+pub data Subject {
+  verdict: Text,
+  reading: Reading,     // of every contact, whether or not it's a signal tip
+  finding: Text,        // why this tilt is the one that's shown
+  parts: List<KeyRow>,  // the shield's row, and then each contact's
+}
+
+// Returns the signal tips' margins at their worst tilt.
+pub fn margins(checked: Check) -> Subject {
+  claim result.verdict == report.verdict(checked)
+  claim identical(result.reading, touch.measure(checked.plug, checked.margins.worst().tilt))
+  claim result.parts == margin_rows(checked.plug, result.reading)
+
+  worst = checked.margins.worst()
+  reading = touch.measure(checked.plug, worst.tilt)
+  Subject {
+    verdict: report.verdict(checked),
+    reading,
+    finding: "the margin is {worst.margin().text()} mm",
+    parts: margin_rows(checked.plug, reading),
+  }
+}
+
+fn Subject.pen_of(self, contact: Int) -> Pen { @parts[1 + contact].pen }
+
+fn Subject.caption(self) -> Text { "{report.tilt_text(@reading.tilt)}, where {@finding}." }
+
 // Looks along the axis of the tilt, so the lean is seen at its true angle. The plug goes down.
-pub fn side(plug: Design, reading: Reading) -> Sheet {
+pub fn side(plug: Design, subject: Subject) -> Sheet {
+  reading = subject.reading
   posed = scene.of(plug, reading)
   toward = space.direction_from_degrees(reading.tilt.toward)
   camera = look(vec3(toward.y, -toward.x, 0.0), up: vec3(0.0, 0.0, -1.0))
@@ -19,9 +49,9 @@ pub fn side(plug: Design, reading: Reading) -> Sheet {
   (back, nose) = posed.plug_axis
   guide_axis = [vec3(0.0, 0.0, back.z), vec3(0.0, 0.0, nose.z + (nose.z - back.z) / 3.0)]
   strokes.push(stroke(camera, guide_axis, :axis))
-  strokes.append(plug_strokes(plug, reading, posed, camera))
+  strokes.append(plug_strokes(plug, subject, posed, camera))
 
-  var key = key_rows(plug, reading)
+  var key = copy subject.parts
   for position, face in faces_of(plug) {
     key.push(KeyRow { pen: face_pen(position), tag: none, name: face.name })
   }
@@ -29,26 +59,27 @@ pub fn side(plug: Design, reading: Reading) -> Sheet {
   key.push(KeyRow { pen: :axis, tag: none, name: "guide's axis" })
 
   Sheet {
-    title: title(plug, reading),
+    title: title(plug, subject),
     notes: [
-      "Side view at {tilt_and_margin(reading)}",
+      "Side view at {subject.caption()}",
       "The plug moves down, and is stopped at its first touch. Rings mark where each part meets its face.",
     ],
     strokes,
-    markers: markers(reading, posed, camera),
+    markers: markers(subject, posed, camera),
     key,
     tags_above: F64.infinity(),
   }
 }
 
 // Looks out of the socket at the plug's nose, with x to the right and y up.
-pub fn end(plug: Design, reading: Reading) -> Sheet {
+pub fn end(plug: Design, subject: Subject) -> Sheet {
+  reading = subject.reading
   posed = scene.of(plug, reading)
   camera = look(vec3(0.0, 0.0, -1.0), up: vec3(0.0, 1.0, 0.0))
   bounds = Bounds.from_points((posed.corners + posed.contacts).map(pin => pin.tip))
 
-  var strokes = plug_strokes(plug, reading, posed, camera)
-  var key = key_rows(plug, reading)
+  var strokes = plug_strokes(plug, subject, posed, camera)
+  var key = copy subject.parts
   if reading.tilt.lean > 0.0 {
     length = max(bounds.size().xy().max_abs_component(), 1.0) / 10.0
     toward = space.direction_from_degrees(reading.tilt.toward)
@@ -57,23 +88,19 @@ pub fn end(plug: Design, reading: Reading) -> Sheet {
   }
 
   Sheet {
-    title: title(plug, reading),
+    title: title(plug, subject),
     notes: [
-      "End view at {tilt_and_margin(reading)}",
+      "End view at {subject.caption()}",
       "Seen from the socket, with x to the right and y up. Rings mark where each part meets its face.",
     ],
     strokes,
-    markers: markers(reading, posed, camera),
+    markers: markers(subject, posed, camera),
     key,
     tags_above: bounds.center().y,
   }
 }
 
-fn title(plug: Design, reading: Reading) -> Text { "{plug.name}: {report.verdict(plug, reading)}" }
-
-fn tilt_and_margin(reading: Reading) -> Text {
-  "{report.tilt_text(reading.tilt)}, where the margin is {reading.margin().text()} mm."
-}
+fn title(plug: Design, subject: Subject) -> Text { "{plug.name}: {subject.verdict}" }
 
 fn look(forward: Vec3<F64>, up: Vec3<F64>) -> Mat4<F64> {
   Mat4.look_at(Vec3.zero(), forward, up) else panic("a view's directions are at right angles")
@@ -95,7 +122,7 @@ fn arrow(from: Vec2<F64>, offset: Vec2<F64>) -> Stroke {
 }
 
 // The shield is drawn as a see-through sleeve, and each contact as a pin inside it.
-fn plug_strokes(plug: Design, reading: Reading, posed: Scene, camera: Mat4<F64>) -> List<Stroke> {
+fn plug_strokes(plug: Design, subject: Subject, posed: Scene, camera: Mat4<F64>) -> List<Stroke> {
   var path = copy posed.corners
   if not plug.shield.is_open { path.push(posed.corners[0]) }
 
@@ -115,7 +142,7 @@ fn plug_strokes(plug: Design, reading: Reading, posed: Scene, camera: Mat4<F64>)
 
   for index, pin in posed.contacts {
     strokes.push(stroke(camera, [pin.tip, pin.landing], :travel))
-    strokes.push(stroke(camera, [pin.root, pin.tip], contact_pen(reading, index)))
+    strokes.push(stroke(camera, [pin.root, pin.tip], subject.pen_of(index)))
   }
 
   strokes
@@ -167,21 +194,14 @@ fn face_pen(position: Size) -> Pen {
   if position == 0 { :shield_face } else { :contact_face(position - 1) }
 }
 
-fn contact_pen(reading: Reading, contact: Int) -> Pen {
-  // A contact is red exactly when it touches at a smaller depth than the shield.
-  claim result == if reading.tips[contact] < reading.shield { Pen.early } else { Pen.safe }
-
-  if reading.margin_of(contact) < 0 { :early } else { :safe }
-}
-
 fn contact_tag(contact: Int) -> Text { "{contact + 1}" }
 
-fn markers(reading: Reading, posed: Scene, camera: Mat4<F64>) -> List<Marker> {
+fn markers(subject: Subject, posed: Scene, camera: Mat4<F64>) -> List<Marker> {
   // Every touch point is marked, and a contact's marker has the same tag and pen as its key row.
   claim result.size == posed.shield_touches.size + posed.contacts.size
   claim every index in 0..posed.contacts.size {
     marker = result[posed.shield_touches.size + index]
-    marker.tag == contact_tag(index) and marker.pen == contact_pen(reading, index)
+    marker.tag == contact_tag(index) and marker.pen == subject.pen_of(index)
   }
 
   var marked = List<Marker>()
@@ -194,7 +214,7 @@ fn markers(reading: Reading, posed: Scene, camera: Mat4<F64>) -> List<Marker> {
   for index, pin in posed.contacts {
     marked.push(Marker {
       at: project(camera, pin.landing),
-      pen: contact_pen(reading, index),
+      pen: subject.pen_of(index),
       tag: contact_tag(index),
     })
   }
@@ -202,7 +222,11 @@ fn markers(reading: Reading, posed: Scene, camera: Mat4<F64>) -> List<Marker> {
   marked
 }
 
-fn key_rows(plug: Design, reading: Reading) -> List<KeyRow> {
+fn shield_row(plug: Design, reading: Reading) -> KeyRow {
+  KeyRow { pen: :shield, tag: shield_tag, depth: reading.shield.text(), name: plug.shield.name }
+}
+
+fn margin_rows(plug: Design, reading: Reading) -> List<KeyRow> {
   // The key gives each part its own depth.
   claim result.size == 1 + plug.contacts.size
   claim result[0].name == plug.shield.name and result[0].depth == reading.shield.text()
@@ -210,20 +234,25 @@ fn key_rows(plug: Design, reading: Reading) -> List<KeyRow> {
     row = result[1 + index]
     row.name == contact.name
       and row.depth == reading.tips[index].text()
-      and row.margin == reading.margin_of(index).text()
+      and row.margin == (if plug.is_signal(contact) { reading.margin_of(index).text() } else { "" })
       and row.tag == contact_tag(index)
-      and row.pen == contact_pen(reading, index)
   }
 
-  var rows: List<KeyRow> = [
-    KeyRow { pen: :shield, tag: shield_tag, depth: reading.shield.text(), name: plug.shield.name },
-  ]
+  // A contact is red exactly when it's a signal tip that touches before the shield.
+  claim every index, contact in plug.contacts {
+    is_red = plug.is_signal(contact) and reading.tips[index] < reading.shield
+    result[1 + index].pen == if is_red { Pen.early } else { Pen.safe }
+  }
+
+  var rows: List<KeyRow> = [shield_row(plug, reading)]
   for index, contact in plug.contacts {
+    is_signal = plug.is_signal(contact)
+    margin = reading.margin_of(index)
     rows.push(KeyRow {
-      pen: contact_pen(reading, index),
+      pen: if is_signal and margin < 0 { :early } else { :safe },
       tag: contact_tag(index),
       depth: reading.tips[index].text(),
-      margin: reading.margin_of(index).text(),
+      margin: if is_signal { margin.text() } else { "" },
       name: contact.name,
     })
   }

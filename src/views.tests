@@ -1,20 +1,26 @@
 import ./cone { Tilt }
+import ./design { Stage }
 import ./plugs { SmallAngle, SmallPlug, flat_plug }
 
 fn is_at(marker: Marker, x: F64, y: F64) -> Bool { (marker.at - vec2(x, y)).length() < 1e-5 }
+
+fn margins_at(plug: Design, tilt: Tilt) -> Subject {
+  reading = touch.measure(plug, tilt)
+  Subject { verdict: "", reading, finding: "", parts: margin_rows(plug, reading) }
+}
 
 test "each view marks the touch points where they belong" {
   // Leaning 30 degrees toward -y brings the +y side forward, and shortens it by cos 30.
   tips = [vec3(1.0, 4.0, 0.0), vec3(-1.0, -4.0, 0.0)]
   plug = flat_plug(30.0, [vec3(3.0, 2.0, 0.0), vec3(3.0, -2.0, 0.0)], tips)
-  reading = touch.measure(plug, Tilt { lean: 30.0, toward: 270.0 })
+  subject = margins_at(plug, Tilt { lean: 30.0, toward: 270.0 })
 
-  [shield, early, safe] = end(plug, reading).markers else panic("there are three parts")
+  [shield, early, safe] = end(plug, subject).markers else panic("there are three parts")
   expect is_at(shield, 3.0, 1.73205) and is_at(early, 1.0, 3.4641) and is_at(safe, -1.0, -3.4641)
   expect (shield.pen, early.pen, safe.pen) == (:shield, :early, :safe)
 
   // From the side, -y is to the right, and the face is 5 mm down.
-  marked = side(plug, reading).markers
+  marked = side(plug, subject).markers
   expect is_at(marked[0], -1.73205, -5.0) and is_at(marked[1], -3.4641, -5.0)
   expect is_at(marked[2], 3.4641, -5.0)
 }
@@ -23,8 +29,8 @@ test "each view marks the touch points where they belong" {
 fn near_tie(is_side: Bool) -> Sheet {
   tips = [vec3(1.0, 0.0, 0.000001), vec3(2.0, 0.0, 0.0), vec3(3.0, 0.0, -0.000001)]
   plug = flat_plug(0.0, [vec3(0.0, 0.0, 0.0)], tips)
-  reading = touch.measure(plug, Tilt { lean: 0.0, toward: 0.0 })
-  if is_side { side(plug, reading) } else { end(plug, reading) }
+  subject = margins(check.run(plug, 1, 4))
+  if is_side { side(plug, subject) } else { end(plug, subject) }
 }
 
 test "only a tip that's early is drawn in red" {
@@ -47,10 +53,25 @@ test "the key gives each part its own depth and margin" {
   ]
 }
 
+test "a contact that isn't a signal tip is marked, with no margin and never in red" {
+  var plug = flat_plug(0.0, [vec3(0.0, 0.0, 0.0)], [vec3(1.0, 0.0, 2.0), vec3(2.0, 0.0, 0.5)])
+  plug.order = [Stage { name: "earth", is_signal: false }, Stage { name: "data" }]
+  plug.contacts[1].stage = 1
+  subject = margins(check.run(plug, 1, 4))
+  drawn = each(side(plug, subject), end(plug, subject))
+  expect drawn.title == "Plug: FAIL, P2 touches before Shield"
+  expect drawn.notes[0].ends_with("where the margin is -0.500000 mm.")
+  expect drawn.markers.map(marker => marker.pen) == [:shield, :safe, :early]
+  expect drawn.key[1..3] == [
+    KeyRow { pen: :safe, tag: "1", depth: "3.000000", name: "P1" },
+    KeyRow { pen: :early, tag: "2", depth: "4.500000", margin: "-0.500000", name: "P2" },
+  ]
+}
+
 test "the side view draws each face at its own depth and slope, and names it" {
   var plug = flat_plug(10.0, [vec3(-2.0, 0.0, 0.0)], [vec3(1.0, 0.0, -1.0)])
   plug.contacts[0].face = Face { name: "ramp", z: 7.0, slope_x: 0.5 }
-  drawn = side(plug, touch.measure(plug, Tilt { lean: 10.0, toward: 0.0 }))
+  drawn = side(plug, margins_at(plug, Tilt { lean: 10.0, toward: 0.0 }))
 
   (pen, name, z, slope) =
     each((Pen.shield_face, "flat", 5.0, 0.0), (Pen.contact_face(0), "ramp", 7.0, 0.5))
@@ -65,7 +86,7 @@ test "each face has a pen of its own, and one that's seen edge on is a single li
   plug.contacts[1].face = Face { name: "lower", z: 7.0 }
   plug.contacts[2].face = Face { name: "upper", z: 7.0 }
   plug.contacts[3].face = Face { name: "ramp", z: 7.0, slope_y: 0.5 }
-  drawn = side(plug, touch.measure(plug, Tilt { lean: 10.0, toward: 0.0 }))
+  drawn = side(plug, margins_at(plug, Tilt { lean: 10.0, toward: 0.0 }))
 
   (number, name, points) = each((0, "upper", 2), (1, "lower", 2), (2, "ramp", 5))
   pen = Pen.contact_face(number)
@@ -76,7 +97,7 @@ test "each face has a pen of its own, and one that's seen edge on is a single li
 test "the end view's arrow points where the nose leans" {
   plug = flat_plug(10.0, [vec3(-2.0, 0.0, 0.0)], [vec3(1.0, 0.0, -1.0)])
   (toward, expected) = each((0.0, vec2(1.0, 0.0)), (270.0, vec2(0.0, -1.0)))
-  drawn = end(plug, touch.measure(plug, Tilt { lean: 10.0, toward }))
+  drawn = end(plug, margins_at(plug, Tilt { lean: 10.0, toward }))
   [pointer] = drawn.strokes.filter(line => line.pen is :arrow) else panic("there's one arrow")
   shaft = pointer.points[1] - pointer.points[0]
   expect (shaft / shaft.length() - expected).length() < 1e-9
@@ -87,7 +108,7 @@ test "an open shield isn't drawn closed" {
   var plug = flat_plug(0.0, corners, [vec3(3.0, 1.0, -1.0)])
   (is_open, points) = each((true, 3), (false, 4))
   plug.shield.is_open = is_open
-  drawn = end(plug, touch.measure(plug, Tilt { lean: 0.0, toward: 0.0 }))
+  drawn = end(plug, margins_at(plug, Tilt { lean: 0.0, toward: 0.0 }))
   expect drawn.strokes.first_where(line => line.pen is :shield)?.points.size == points
 }
 
@@ -97,9 +118,9 @@ test "any design can be drawn, with every part marked" (
   toward: u8,
 ) {
   plug = small.design()
-  reading = touch.measure(plug, Tilt { lean: F64(lean), toward: F64(toward) })
-  touches = scene.of(plug, reading).shield_touches.size + plug.contacts.size
-  for svg in [side(plug, reading).svg(), end(plug, reading).svg()] {
+  subject = margins_at(plug, Tilt { lean: F64(lean), toward: F64(toward) })
+  touches = scene.of(plug, subject.reading).shield_touches.size + plug.contacts.size
+  for svg in [side(plug, subject).svg(), end(plug, subject).svg()] {
     expect svg.count(`class="touch"`) == touches
     expect not svg.contains("NaN") and not svg.contains("Infinity")
   }
