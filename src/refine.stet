@@ -1,6 +1,7 @@
-// Searches the whole cone for the tilt where one contact's margin is smallest.
+// Searches the whole cone for the tilt where one contact's margin is smallest. Here a margin is
+// over any lead, such as the shield or a contact of an earlier stage.
 //
-// A margin has a crease wherever the shield's first corner changes, and its lowest point is usually
+// A margin has a crease wherever the lead's first probe changes, and its lowest point is usually
 // on one, in a valley that can be too narrow for any sample to show. So this uses cutting planes:
 // the slope at the middle of a region rules out its uphill side, until nothing is left that could
 // be lower than the best tilt so far.
@@ -10,8 +11,8 @@ import math { pi }
 import vectors { Vec2, Vec3, vec2 }
 import extra/dual { Dual }
 import ./cone { HalfAngle, Tilt }
-import ./design { Contact, Design, Face }
-import ./touch
+import ./design { Contact, Face }
+import ./touch { Lead }
 
 // A tilt is ruled out once it can't be lower by this many millimeters, which is 0.1 nm.
 const tolerance = 1e-7
@@ -29,36 +30,47 @@ const polishing_cuts = 60
 // Polishing ignores the sag, so a cut can be slightly wrong. Each smaller window corrects the last.
 const polishing_reaches = [0.25, 0.03, 0.004]
 
+// The first margin to beat is this far above the start's, so that the start gets polished too.
+const headroom = 0.001
+
 // A tilt, and one contact's margin there before rounding.
 data Estimate { tilt: Tilt, margin: F64 }
 
-// Returns the tilt where a contact's margin is lowest. That's `start` if nothing lower is found.
-pub fn worst_tilt(plug: Design, contact: Contact, start: Tilt) -> Tilt {
-  require start.is_inside(plug.half_angle)
-  claim result.is_inside(plug.half_angle)
+// Returns the tilt where a contact's margin over any of the leads is lowest. That's `start` if
+// nothing lower is found. If two leads leave the same margin, it's the tilt for the earlier one.
+pub fn worst_tilt(half_angle: HalfAngle, contact: Contact, leads: [Lead], start: Tilt) -> Tilt {
+  require start.is_inside(half_angle) and leads.size > 0
+  claim result.is_inside(half_angle)
 
-  first = Estimate {
-    tilt: start,
-    margin: tangent_at(plug, contact, touch.lean_vector(start)).margin,
+  margins = leads.map(lead => tangent_at(contact, lead, touch.lean_vector(start)).margin)
+  lowest = margins.min() else panic("there's a lead")
+
+  // Each lead has to beat the best so far, which rules out most of them in a few cuts.
+  var best = Estimate { tilt: start, margin: lowest + headroom }
+  for index, lead in leads {
+    to_beat = best.margin - touch.noise
+    first = Estimate { tilt: start, margin: min(margins[index], to_beat) }
+    found = search_cone(half_angle, contact, lead, first)
+    if found.margin < to_beat {
+      best = found
+      for reach in polishing_reaches { best = polish(half_angle, contact, lead, best, reach) }
+    }
   }
-
-  var best = search_cone(plug, contact, first)
-  for reach in polishing_reaches { best = polish(plug, contact, best, reach) }
 
   best.tilt
 }
 
 // Returns the lowest margin in the cone, to within the tolerance.
-fn search_cone(plug: Design, contact: Contact, start: Estimate) -> Estimate {
-  claim if start.tilt.is_inside(plug.half_angle) { result.tilt.is_inside(plug.half_angle) }
+fn search_cone(half_angle: HalfAngle, contact: Contact, lead: Lead, start: Estimate) -> Estimate {
+  claim if start.tilt.is_inside(half_angle) { result.tilt.is_inside(half_angle) }
 
   var best = start, regions = Deque<List<Vec2<F64>>>()
-  regions.push_back(square(plug.half_angle))
+  regions.push_back(square(half_angle))
   while regions.pop_front() is some(region) {
     middle = centroid(region) else continue
-    tilt = nearest_tilt(middle, plug.half_angle)
+    tilt = nearest_tilt(middle, half_angle)
     lean = touch.lean_vector(tilt)
-    here = tangent_at(plug, contact, lean)
+    here = tangent_at(contact, lead, lean)
     if here.margin < best.margin { best = Estimate { tilt, margin: here.margin } }
 
     // Within the region, the margin sags no further than this below its tangent plane.
@@ -69,7 +81,7 @@ fn search_cone(plug: Design, contact: Contact, start: Estimate) -> Estimate {
     // So wherever that plane has risen by `rise`, there's nothing to gain.
     rise = best.margin - here.margin + sag - max(tolerance, tolerance_per_bend * here.bend)
     var rest = cut(region, lean, here.slope, rise)
-    if tilt.lean == plug.half_angle { rest = cut(rest, lean, lean, 0.0) }  // the cone's edge
+    if tilt.lean == half_angle { rest = cut(rest, lean, lean, 0.0) }  // the cone's edge
 
     // If the cut fell short of the middle, the sag is too large, and halving the region shrinks it.
     if rise < 0.0 {
@@ -93,8 +105,14 @@ fn nearest_tilt(lean: Vec2<F64>, half_angle: HalfAngle) -> Tilt {
 
 // Moves a tilt to the very bottom of its dip. That gains less than the tolerance, but it sharpens
 // the tilt that's reported.
-fn polish(plug: Design, contact: Contact, start: Estimate, reach: F64) -> Estimate {
-  claim if start.tilt.is_inside(plug.half_angle) { result.tilt.is_inside(plug.half_angle) }
+fn polish(
+  half_angle: HalfAngle,
+  contact: Contact,
+  lead: Lead,
+  start: Estimate,
+  reach: F64,
+) -> Estimate {
+  claim if start.tilt.is_inside(half_angle) { result.tilt.is_inside(half_angle) }
 
   center = touch.lean_vector(start.tilt)
   var best = start
@@ -104,8 +122,8 @@ fn polish(plug: Design, contact: Contact, start: Estimate, reach: F64) -> Estima
     middle = centroid(region) else break
     lean = center + middle
     tilt = touch.tilt_of(lean)
-    if tilt.is_inside(plug.half_angle) {
-      here = tangent_at(plug, contact, lean)
+    if tilt.is_inside(half_angle) {
+      here = tangent_at(contact, lead, lean)
       if here.margin < best.margin { best = Estimate { tilt, margin: here.margin } }
       region = cut(region, middle, here.slope, 0.0)
     } else {
@@ -123,21 +141,23 @@ data Tangent {
   bend: F64,         // a limit on its second derivative, in millimeters per square radian
 }
 
-// The slope and the bend are those of the margin over the corner that's first here. At other tilts
-// another corner may be earlier, but that only raises the margin.
-fn tangent_at(plug: Design, contact: Contact, lean: Vec2<F64>) -> Tangent {
-  face = plug.shield.face
+// The slope and the bend are those of the margin over the probe that's first here. At other tilts
+// another probe may be earlier, but that only raises the margin.
+fn tangent_at(contact: Contact, lead: Lead, lean: Vec2<F64>) -> Tangent {
   plain_turn = touch.rotation(lean)
-  first = plug.shield.corners.min_by(corner => touch.travel(plain_turn, corner, face))
-    else panic("a shield has a corner")
+  first = lead.probes.min_by(probe => touch.travel(plain_turn, probe.point, probe.face))
+    else panic("a lead has a probe")
 
   [x, y] = Dual.variables([lean.x, lean.y])
   turn = touch.rotation(vec2(x, y))
-  margin = touch.travel(turn, contact.tip, contact.face) - touch.travel(turn, first, face)
+  margin =
+    touch.travel(turn, contact.tip, contact.face) - touch.travel(turn, first.point, first.face)
 
   tip_weights = weights(contact.tip, contact.face)
   var bend = 0.0
-  for index, weight in weights(first, face) { bend += (tip_weights[index] - weight).abs() }
+  for index, weight in weights(first.point, first.face) {
+    bend += (tip_weights[index] - weight).abs()
+  }
 
   Tangent { margin: margin.v, slope: vec2(margin.d[0], margin.d[1]), bend }
 }

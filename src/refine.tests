@@ -1,9 +1,15 @@
 import vectors { vec3 }
-import ./plugs { SmallAngle, SmallPlug, flat_plug, model_depth, model_shield_depth }
+import ./design { Design }
+import ./plugs { SmallAngle, SmallPlug, flat_face, flat_plug, model_depth, model_shield_depth }
+
+fn shield_tangent(plug: Design, lean: Vec2<F64>) -> Tangent {
+  tangent_at(plug.contacts[0], touch.shield_lead(plug.shield), lean)
+}
 
 fn search_from(plug: Design, lean: F64, toward: F64) -> Estimate {
-  tilt = worst_tilt(plug, plug.contacts[0], Tilt { lean, toward })
-  Estimate { tilt, margin: tangent_at(plug, plug.contacts[0], touch.lean_vector(tilt)).margin }
+  leads = [touch.shield_lead(plug.shield)]
+  tilt = worst_tilt(plug.half_angle, plug.contacts[0], leads, Tilt { lean, toward })
+  Estimate { tilt, margin: shield_tangent(plug, touch.lean_vector(tilt)).margin }
 }
 
 fn model_margin(plug: Design, tilt: Tilt) -> F64 {
@@ -39,11 +45,33 @@ test "it finds a low point inside the cone, where a slanted shield lands flat" {
   expect (found.margin - 1.0 / 1.01.sqrt()).abs() < 1e-7
 }
 
+// Returns the worst direction for a tip at the pivot, which follows each of these points.
+fn worst_direction(points: [Vec3<F64>], start: Tilt) -> Text {
+  face = flat_face(5.0)
+  leads = points.map(point => Lead { name: "lead", probes: [touch.Probe { point, face }] })
+  contact = Contact { name: "P", face, tip: vec3(0.0, 0.0, 0.0) }
+  worst_tilt(30.0, contact, leads, start).toward.to_fixed(3)
+}
+
+test "it finds the worst lead, wherever that's listed and whichever is last at the start" {
+  var points: List<Vec3<F64>> = [vec3(-4.9, 0.0, 0.0), vec3(0.0, -1.0, -1.0)]
+  points.insert(each(0..3), vec3(3.0, 4.0, 0.0))
+  expect worst_direction(points, Tilt { lean: each(0.0, 30.0), toward: 180.0 }) == "53.130"
+}
+
+test "of two leads that mirror each other, the first gives the tilt" (x: u8, y: u8) {
+  point = vec3(F64(x) + 1.0, F64(y) + 1.0, 0.3) / 7.0
+  mirrored = vec3(-point.x, point.y, point.z)
+  start = Tilt { lean: 30.0, toward: each(0.0, 180.0) }
+  expect worst_direction([point, mirrored], start) == worst_direction([point], start)
+  expect worst_direction([mirrored, point], start) == worst_direction([mirrored], start)
+}
+
 test "slopes match the model's differences, even straight in" {
   var plug = flat_plug(30.0, [vec3(1.0, -2.0, 0.5)], [vec3(3.0, 4.0, -1.0)])
   plug.contacts[0].face.slope_x = 0.3
   lean = each(vec2(0.0, 0.0), vec2(12.0, -7.0))
-  slopes = tangent_at(plug, plug.contacts[0], lean).slope
+  slopes = shield_tangent(plug, lean).slope
   for axis, nudge in [vec2(1e-4, 0.0), vec2(0.0, 1e-4)] {
     rise = model_margin(plug, touch.tilt_of(lean + nudge))
       - model_margin(plug, touch.tilt_of(lean - nudge))
@@ -71,7 +99,7 @@ test "no margin sags further below a tangent plane than its bend allows" (
 ) {
   plug = small.design()
   start = touch.lean_vector(Tilt { lean: F64(from.0), toward: F64(from.1) * 1.41 })
-  here = tangent_at(plug, plug.contacts[0], start)
+  here = shield_tangent(plug, start)
   way = touch.lean_vector(Tilt { lean: F64(to.0), toward: F64(to.1) * 1.41 }) - start
   for step in [way, way / 10.0, way / -10.0] {
     sag = here.bend * step.length().to_radians().powi(2) / 2.0
@@ -84,7 +112,7 @@ test "a margin that's the same at every tilt has no bend, so the search ends at 
   // The face's slope does to the shield just what the tip's offset does to the tip.
   var plug = flat_plug(89.0, [vec3(0.0, 0.0, -8.0)], [vec3(1.0, 0.0, -8.0)])
   plug.shield.face.slope_x = -0.125
-  expect tangent_at(plug, plug.contacts[0], vec2(20.0, 30.0)).bend == 0.0
+  expect shield_tangent(plug, vec2(20.0, 30.0)).bend == 0.0
   expect search_from(plug, 20.0, 30.0).margin.abs() < 1e-12
 }
 

@@ -1,8 +1,8 @@
 // Measures a design over its whole cone, and finds the worst tilt.
-import ./cone { Grid, Rings, Sample, Steps }
+import ./cone { Grid, Rings, Sample, Steps, Tilt }
 import ./design { Design }
 import ./refine
-import ./touch { Reading }
+import ./touch { Lead, Reading }
 
 // Every contact is refined, since the one that's worst between samples needn't be the one that's
 // worst at them. The worst of those is "the refined tilt".
@@ -54,13 +54,18 @@ fn refine_contact(plug: Design, contact: Int, sampled: [Reading]) -> Reading {
 
   // It has the design's depths, at the tilt that a search of this contact's margin found.
   claim any start in sampled {
-    found = refine.worst_tilt(plug, plug.contacts[contact], start.tilt)
+    found = search(plug, contact, start.tilt)
     identical(result, touch.measure(plug, found))
       and every other in sampled { start.margin_of(contact) <= other.margin_of(contact) }
   }
 
   start = sampled.min_by(reading => reading.margin_of(contact)) else panic("there's a sample")
-  touch.measure(plug, refine.worst_tilt(plug, plug.contacts[contact], start.tilt))
+  touch.measure(plug, search(plug, contact, start.tilt))
+}
+
+fn search(plug: Design, contact: Int, start: Tilt) -> Tilt {
+  leads: List<Lead> = [touch.shield_lead(plug.shield)]
+  refine.worst_tilt(plug.half_angle, plug.contacts[contact], leads, start)
 }
 
 // Returns the reading with the smallest margin. A tie goes to the earliest.

@@ -1,6 +1,5 @@
 import random
 import vectors { Vec3, vec3 }
-import ./cone { Tilt }
 import ./plugs { SmallPlug, flat_plug, model_depth, model_shield_depth }
 
 test "a tip that's beside the shield fails only when the plug leans" {

@@ -4,18 +4,31 @@ import vectors { Vec2, Vec3, vec3 }
 import extra/dual { Elementary }
 import extra/space { Quat }
 import ./cone { Tilt }
-import ./design { Contact, Design, Face, Millimeters, Shield }
+import ./design { Contact, Design, Face, Millimeters, Name, Shield }
 
 const nanometer: Millimeters = 0.000001
 
 // Depths that are closer than this picometer before rounding differ only by the noise of floats.
-const noise = 1e-9
+pub const noise = 1e-9
 
 // How far the plug's origin has moved along the guide's axis.
 pub type Depth = Millimeters where -10_000_000_000 <= it <= 10_000_000_000
 
 // The depth at which each part first touches, at one tilt. Tips are in the design's order.
 pub data Reading { tilt: Tilt, shield: Depth, tips: List<Depth> } where tips.size > 0
+
+// A point of the plug, and the face that it mates with.
+pub data Probe { point: Vec3<F64>, face: Face }
+
+// Something that a contact has to follow. It's made when the first of its probes touches.
+pub data Lead { name: Name, probes: List<Probe> } where probes.size > 0
+
+pub fn shield_lead(shield: Shield) -> Lead {
+  Lead {
+    name: shield.name,
+    probes: shield.corners.map(point => Probe { point, face: shield.face }),
+  }
+}
 
 // Returns a tilt as a point of the plane, where the cone is a disk around the origin.
 pub fn lean_vector(tilt: Tilt) -> Vec2<F64> {
