@@ -1,7 +1,7 @@
 // Designs for the tests to share, and a plain model of their geometry.
 import vectors { Vec3, vec3 }
 import ./cone { HalfAngle, Tilt }
-import ./design { Contact, Design, Face, Shield }
+import ./design { Contact, Design, Face, Millimeters, Needs, Shield, Stage }
 
 pub fn flat_face(z: F64) -> Face { Face { name: "flat", z } }
 
@@ -53,6 +53,37 @@ pub fn SmallPlug.design(self) -> Design {
   Design { name: "Plug", half_angle: F64(@half_angle), shield, contacts }
 }
 
+pub data SmallStage { needs: Needs, gap: u8, is_signal: Bool, contacts: SmallContacts }
+pub type SmallOrder = List<SmallStage> where 1 <= it.size <= 4
+
+// The plug's own contacts make a signal stage, at `position` among the others.
+pub data SmallOrderedPlug { plug: SmallPlug, order: SmallOrder, position: u8 }
+
+pub fn SmallOrderedPlug.design(self) -> Design {
+  var stages: List<SmallStage> = copy @order
+  own = SmallStage { needs: :all, gap: 0, is_signal: true, contacts: @plug.contacts }
+  stages.insert(Int(@position) % (stages.size + 1), own)
+
+  var order = List<Stage>(), contacts = List<Contact>()
+  for stage, small in stages {
+    hundredths = if stage == 0 and not small.is_signal { 0 } else { Int(small.gap) }
+    gap = Millimeters.units(hundredths * 10_000)
+    order.push(Stage { name: "S{stage}", needs: small.needs, gap, is_signal: small.is_signal })
+    for (tip, face) in small.contacts {
+      contacts.push(Contact {
+        name: "P{contacts.size}",
+        face: face.face(),
+        tip: tip.vector(),
+        stage,
+      })
+    }
+  }
+
+  // This mixes up the stages' contacts.
+  contacts.sort_by(contact => contact.tip.y)
+  Design { ..@plug.design(), contacts, order }
+}
+
 // The model shares no code with the program. It splits a point into its parts along and across the
 // direction of the lean, and turns the first of those with z.
 pub fn model_depth(tilt: Tilt, point: Vec3<F64>, face: Face) -> F64 {
@@ -74,4 +105,22 @@ pub fn model_shield_depth(plug: Design, tilt: Tilt) -> F64 {
   }
 
   depth
+}
+
+// Returns none if the contact waits for nothing.
+pub fn model_lag(plug: Design, tilt: Tilt, contact: Contact) -> F64? {
+  var waits = List<F64>()
+  if plug.order[contact.stage].is_signal { waits.push(model_shield_depth(plug, tilt)) }
+  for stage in 0..contact.stage {
+    depths = plug.contacts
+      .filter_map(other => if other.stage == stage {
+        model_depth(tilt, other.tip, other.face)
+      } else {
+        none
+      })
+      .sorted()
+    waits.push(if plug.order[stage].needs is :any { depths[0] } else { depths[depths.size - 1] })
+  }
+
+  model_depth(tilt, contact.tip, contact.face) - (try waits.max())
 }

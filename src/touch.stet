@@ -6,7 +6,7 @@ import extra/space { Quat }
 import ./cone { Tilt }
 import ./design { Contact, Design, Face, Millimeters, Name, Shield }
 
-const nanometer: Millimeters = 0.000001
+pub const nanometer: Millimeters = 0.000001
 
 // Depths that are closer than this picometer before rounding differ only by the noise of floats.
 pub const noise = 1e-9
@@ -53,8 +53,11 @@ pub fn travel<T: Elementary>(turn: Quat<T>, point: Vec3<F64>, face: Face) -> T {
 }
 
 pub fn depth_of(turn: Quat<F64>, point: Vec3<F64>, face: Face) -> Depth {
-  Millimeters.from_float(travel(turn, point, face), :half_even)
-    else panic("a design's ranges keep its depths in range")
+  rounded(travel(turn, point, face))
+}
+
+pub fn rounded(depth: F64) -> Depth {
+  Millimeters.from_float(depth, :half_even) else panic("a design's ranges keep its depths in range")
 }
 
 pub fn measure(plug: Design, tilt: Tilt) -> Reading {

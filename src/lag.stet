@@ -1,0 +1,126 @@
+// Finds how far each contact is behind all that it waits for, at one tilt.
+import extra/space { Quat }
+import ./cone { Tilt }
+import ./design { Contact, Design, Gap, Millimeters, Name }
+import ./touch { Depth, Lead, Probe, Reading }
+
+pub data Lag {
+  contact: Int,  // its position in the design
+  tilt: Tilt,
+  length: Millimeters,
+  gap: Gap,
+}
+
+// Returns how much longer the lag is than it has to be.
+pub fn Lag.slack(self) -> Millimeters { @length - @gap }
+
+pub fn Lag.is_early(self) -> Bool {
+  // A lag that equals its gap passes.
+  claim result == (@length < @gap)
+
+  @slack() < 0
+}
+
+// Returns the position of each contact that waits for anything.
+pub fn waiting(plug: Design) -> List<Int> {
+  var positions = List<Int>()
+  for index, contact in plug.contacts {
+    if contact.stage > 0 or plug.is_signal(contact) { positions.push(index) }
+  }
+
+  positions
+}
+
+// Returns the lag of each contact that waits for anything, in the design's order.
+pub fn measure(plug: Design, tilt: Tilt) -> List<Lag> {
+  require plug.order.size > 0
+
+  reading = touch.measure(plug, tilt)
+  made = List.filled_by(plug.order.size, stage => made_at(plug, reading, stage))
+  waiting(plug).map(contact => lag_of(plug, reading, made, contact))
+}
+
+// Returns the depth at which a stage is made.
+fn made_at(plug: Design, reading: Reading, stage: Int) -> Depth {
+  var depths = List<Depth>()
+  for index, contact in plug.contacts {
+    if contact.stage == stage { depths.push(reading.tips[index]) }
+  }
+
+  depth = match plug.order[stage].needs {
+    :all => depths.max()
+    :any => depths.min()
+  }
+
+  depth else panic("a stage has a contact")
+}
+
+// `made` has the depth at which each stage is made.
+fn lag_of(plug: Design, reading: Reading, made: [Depth], index: Int) -> Lag {
+  contact = plug.contacts[index]
+  stage = plug.order[contact.stage]
+  var last = made[..contact.stage].max() else reading.shield
+  if stage.is_signal { last = max(last, reading.shield) }
+
+  // If a tie is halfway between two nanometers, its two depths can be rounded opposite ways.
+  length = reading.tips[index] - last
+  is_parted = (length - stage.gap).abs() == touch.nanometer and ties(plug, contact, reading.tilt)
+  Lag {
+    contact: index,
+    tilt: reading.tilt,
+    length: if is_parted { stage.gap } else { length },
+    gap: stage.gap,
+  }
+}
+
+// Whether a contact's lag equals its gap before rounding.
+fn ties(plug: Design, contact: Contact, tilt: Tilt) -> Bool {
+  turn = touch.rotation(touch.lean_vector(tilt))
+  gap = F64(plug.order[contact.stage].gap.units) / 1e6
+  length = touch.travel(turn, contact.tip, contact.face) - last_travel(turn, leads(plug, contact))
+  (length - gap).abs() < touch.noise
+}
+
+// Returns all that a contact waits for: the shield, then the stages from the earliest. Each contact
+// of an `all` stage is a lead of its own.
+pub fn leads(plug: Design, contact: Contact) -> List<Lead> {
+  var found = List<Lead>()
+  if plug.is_signal(contact) { found.push(touch.shield_lead(plug.shield)) }
+  for position, stage in plug.order[..contact.stage] {
+    members = plug.contacts.filter(member => member.stage == position)
+    match stage.needs {
+      :all => for member in members {
+        found.push(Lead { name: member.name, probes: [probe_of(member)] })
+      }
+      :any => found.push(Lead { name: stage.name, probes: members.map(probe_of) })
+    }
+  }
+
+  found
+}
+
+fn probe_of(contact: Contact) -> Probe { Probe { point: contact.tip, face: contact.face } }
+
+// Returns the depth at which a lead is made, with no rounding.
+fn travel_of(turn: Quat<F64>, lead: Lead) -> F64 {
+  lead.probes.map(probe => touch.travel(turn, probe.point, probe.face)).min()
+    else panic("a lead has a probe")
+}
+
+fn last_travel(turn: Quat<F64>, awaited: [Lead]) -> F64 {
+  awaited.map(lead => travel_of(turn, lead)).max() else panic("the contact waits for something")
+}
+
+// Returns the name of what's made last, of all that the contact waits for. A tie goes to the
+// earliest of its leads.
+pub fn Lag.waits_for(self, plug: Design) -> Name {
+  turn = touch.rotation(touch.lean_vector(@tilt))
+  awaited = leads(plug, plug.contacts[@contact])
+  last = last_travel(turn, awaited)
+  named = awaited.first_where(lead => {
+    travel = travel_of(turn, lead)
+    touch.rounded(travel) == touch.rounded(last) or last - travel < touch.noise
+  })
+
+  named?.name else panic("one of the leads is the last")
+}

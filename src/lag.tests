@@ -1,0 +1,97 @@
+import vectors { vec3 }
+import ./design { Needs, Stage }
+import ./plugs { SmallAngle, SmallOrderedPlug, flat_plug, model_depth, model_lag }
+
+const straight = Tilt { lean: 0.0, toward: 0.0 }
+
+// Returns a design whose shield touches at 5 mm, straight in. Each tip has a stage and a depth.
+fn staged_plug(order: List<Stage>, tips: [(Size, F64)]) -> Design {
+  points = tips.map(((_, depth)) => vec3(1.0, 0.0, 5.0 - depth))
+  var plug = Design { ..flat_plug(5.0, [vec3(0.0, 0.0, 0.0)], points), order }
+  for index, (stage, _) in tips { plug.contacts[index].stage = stage }
+  plug
+}
+
+fn described(plug: Design) -> List<Text> {
+  measure(plug, straight)
+    .map(lag => "{plug.contacts[lag.contact].name} {lag.length.text()} {lag.waits_for(plug)}")
+}
+
+test "a stage is made by its last contact, or by its first if any will do" {
+  (needs, expected) = each((Needs.all, "P1 -1.000000 P3"), (Needs.any, "P1 1.000000 ground"))
+  order: List<Stage> = [Stage { name: "ground", needs }, Stage { name: "data" }]
+  expect described(staged_plug(order, [(1, 7.0), (0, 6.0), (0, 8.0)]))
+    == [expected, "P2 1.000000 Shield", "P3 3.000000 Shield"]
+}
+
+test "a contact waits for every earlier stage, and only a signal tip for the shield" {
+  order: List<Stage> = [
+    Stage { name: "earth", is_signal: false },
+    Stage { name: "mains", is_signal: false },
+    Stage { name: "data" },
+    Stage { name: "sense", is_signal: false },
+  ]
+  expect described(staged_plug(order, [(0, 3.0), (1, 2.0), (2, 2.5), (3, 4.0)]))
+    == ["P2 -1.000000 P1", "P3 -2.500000 Shield", "P4 1.000000 P1"]
+}
+
+test "a tie goes to the shield, then the earliest stage, then the first listed" {
+  order: List<Stage> = [Stage { name: "ground" }, Stage { name: "power" }, Stage { name: "data" }]
+  (depth, name) = each((5.0, "Shield"), (6.0, "P3"))
+
+  // The last is later, but by less than rounding can show.
+  plug = staged_plug(order, [(2, 9.0), (1, depth), (0, depth), (0, depth + 2e-7)])
+  expect measure(plug, straight)[0].waits_for(plug) == name
+}
+
+test "a tie that rounding has parted still goes to the first listed" {
+  order: List<Stage> = [Stage { name: "ground" }, Stage { name: "data" }]
+  plug = staged_plug(order, [(1, 9.0), (0, 6.0000005 - 1e-13), (0, 6.0000005 + 1e-13)])
+  expect measure(plug, straight)[0].waits_for(plug) == "P2"
+}
+
+test "one nanometer decides whether a contact is early" {
+  order: List<Stage> = [Stage { name: "ground" }, Stage { name: "data", gap: 0.25 }]
+  (depths, is_early) = each(
+    ((6.0, 6.249999), true),
+    ((6.0, 6.25), false),
+    ((6.000000505, 6.250000495), true),  // This is too far from a tie to be noise.
+  )
+  lag = measure(staged_plug(order, [(0, depths.0), (1, depths.1)]), straight)[1]
+  expect lag.is_early() == is_early
+}
+
+test "lags match the model's" (small: SmallOrderedPlug, lean: SmallAngle, toward: u8) {
+  plug = small.design()
+  tilt = Tilt { lean: F64(lean), toward: F64(toward) * 1.41 }
+  lags = measure(plug, tilt)
+  expected = plug.contacts.filter_map(contact => model_lag(plug, tilt, contact))
+  expect lags.size == expected.size
+  for index, lag in lags {
+    expect (F64(lag.length.units) / 1e6 - expected[index]).abs() <= 1.01e-6
+    expect lag.gap == plug.order[plug.contacts[lag.contact].stage].gap
+  }
+}
+
+test "a lag that equals its gap has no slack, at any tilt and however its depths round" (
+  small: SmallOrderedPlug,
+  lean: SmallAngle,
+  toward: u8,
+  nanometers: u8,
+) {
+  var plug = small.design()
+  tilt = Tilt { lean: F64(lean), toward: F64(toward) * 1.41 }
+  index = waiting(plug)[0]
+  contact = copy plug.contacts[index]
+  plug.order[contact.stage].gap = Millimeters.units(Int(nanometers))
+
+  // The model is made to have the lag equal the gap, and then the whole socket is moved.
+  before = model_lag(plug, tilt, contact) else panic("it waits for something")
+  plug.contacts[index].face.z += F64(nanometers) / 1e6 - before
+  moved = plug.contacts[index]
+  shift = 2.0 + F64(each(0..20)) * 1e-7 - model_depth(tilt, moved.tip, moved.face)
+  plug.shield.face.z += shift
+  for edit other in plug.contacts { other.face.z += shift }
+
+  expect measure(plug, tilt)[0].slack() == 0
+}
