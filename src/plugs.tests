@@ -1,4 +1,5 @@
 // Designs for the tests to share, and a plain model of their geometry.
+import random
 import vectors { Vec3, vec3 }
 import ./cone { HalfAngle, Tilt }
 import ./design { Contact, Design, Face, Millimeters, Needs, Shield, Stage }
@@ -14,6 +15,36 @@ pub fn flat_plug(half_angle: HalfAngle, corners: List<Vec3<F64>>, tips: List<Vec
 
   shield = Shield { name: "Shield", face: flat_face(5.0), corners, is_open: false }
   Design { name: "Plug", half_angle, shield, contacts }
+}
+
+// Returns a design with a long, thin shield that isn't quite flat, so its valleys are narrow.
+pub fn warped_plug(edit rng: random.Rng) -> Design {
+  corners = List.filled_by(5, _ => point_within(edit rng, vec3(12.0, 2.0, 0.3)))
+  tip = point_within(edit rng, vec3(3.0, 0.5, 2.0)) - vec3(0.0, 0.0, 3.0)
+  flat_plug(F64(5 + rng.below(40)), corners, [tip])
+}
+
+fn point_within(edit rng: random.Rng, reach: Vec3<F64>) -> Vec3<F64> {
+  vec3(rng.float() - 0.5, rng.float() - 0.5, rng.float() - 0.5).times(reach) * 2.0
+}
+
+// Returns each tilt of the cone at which three corners are level. On a flat face, that's where
+// valleys meet, so these are low points that a grid would step over.
+pub fn level_tilts(plug: Design) -> List<Tilt> {
+  corners = plug.shield.corners
+  var tilts = List<Tilt>()
+  for first, a in corners {
+    for second, b in corners[..first] {
+      for c in corners[..second] {
+        normal = (b - a).cross(c - a)
+        slope = -normal.xy() / normal.z
+        lean = slope.length().atan().to_degrees()
+        tilts.push(Tilt { lean, toward: slope.y.atan2(slope.x).to_degrees() })
+      }
+    }
+  }
+
+  tilts.filter(tilt => tilt.is_inside(plug.half_angle))
 }
 
 // A generated design is built from these. Lengths are in tenths, and slopes in hundredths.

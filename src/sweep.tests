@@ -1,6 +1,6 @@
 import random
-import vectors { Vec3, vec3 }
-import ./plugs { SmallPlug, flat_plug, model_depth, model_shield_depth }
+import vectors { vec3 }
+import ./plugs { SmallPlug, flat_plug, level_tilts, model_depth, model_shield_depth, warped_plug }
 
 test "a tip that's beside the shield fails only when the plug leans" {
   corners = [vec3(-2.0, 0.0, 0.0), vec3(2.0, 0.0, 0.0)]
@@ -109,36 +109,6 @@ test "no tilt of a finer grid is worse than what's reported" (small: SmallPlug) 
     expect F64(swept.worst_for(index).margin_of(index).units) / 1e6 <= lowest + 1.01e-6
     expect F64(swept.worst().margin().units) / 1e6 <= lowest + 1.01e-6
   }
-}
-
-// Returns a design with a long, thin shield that isn't quite flat, so its valleys are narrow.
-fn warped_plug(edit rng: random.Rng) -> Design {
-  corners = List.filled_by(5, _ => point_within(edit rng, vec3(12.0, 2.0, 0.3)))
-  tip = point_within(edit rng, vec3(3.0, 0.5, 2.0)) - vec3(0.0, 0.0, 3.0)
-  flat_plug(F64(5 + rng.below(40)), corners, [tip])
-}
-
-fn point_within(edit rng: random.Rng, reach: Vec3<F64>) -> Vec3<F64> {
-  vec3(rng.float() - 0.5, rng.float() - 0.5, rng.float() - 0.5).times(reach) * 2.0
-}
-
-// Returns each tilt of the cone at which three corners are level. On a flat face, that's where
-// valleys meet, so these are low points that a grid would step over.
-fn level_tilts(plug: Design) -> List<Tilt> {
-  corners = plug.shield.corners
-  var tilts = List<Tilt>()
-  for first, a in corners {
-    for second, b in corners[..first] {
-      for c in corners[..second] {
-        normal = (b - a).cross(c - a)
-        slope = -normal.xy() / normal.z
-        lean = slope.length().atan().to_degrees()
-        tilts.push(Tilt { lean, toward: slope.y.atan2(slope.x).to_degrees() })
-      }
-    }
-  }
-
-  tilts.filter(tilt => tilt.is_inside(plug.half_angle))
 }
 
 test "on any grid, no narrow valley goes lower than what's reported" (seed: u32) {
