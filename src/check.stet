@@ -1,12 +1,14 @@
 // Runs every check on a design, and keeps what the report and the views need.
 import ./cone { Rings, Steps }
 import ./design { Design }
+import ./order { OrderSweep }
 import ./sweep { Sweep }
 
 pub type Check {
   pub readonly plug: Design,
-  pub readonly signals: Design,  // the plug with just its signal tips
-  pub readonly margins: Sweep,   // of `signals`
+  pub readonly signals: Design,    // the plug with just its signal tips
+  pub readonly margins: Sweep,     // of `signals`
+  pub readonly lags: OrderSweep?,  // none if the plug has no order
 }
 
 pub fn run(plug: Design, rings: Rings, steps: Steps) -> Check {
@@ -14,7 +16,9 @@ pub fn run(plug: Design, rings: Rings, steps: Steps) -> Check {
   claim identical(result.margins, sweep.run(result.signals, rings, steps))
 
   signals = plug.signals()
-  Check { plug, signals, margins: sweep.run(signals, rings, steps) }
+  margins = sweep.run(signals, rings, steps)
+  lags: OrderSweep? = if plug.order.is_empty() { none } else { order.run(plug, margins) }
+  Check { plug, signals, margins, lags }
 }
 
-pub fn Check.passes(self) -> Bool { @margins.passes() }
+pub fn Check.passes(self) -> Bool { @margins.passes() and (@lags?.holds() else true) }

@@ -1,7 +1,7 @@
 // tiltcheck DESIGN [--out DIR]
 //
-// Checks that a plug's shield touches before its signal contacts, at every tilt that its guide
-// allows.
+// Checks that a plug's shield touches before its signal contacts, and that its stages mate in
+// order, at every tilt that its guide allows.
 import cli
 import io
 import system
@@ -12,7 +12,7 @@ import ./report
 import ./sheet
 import ./views
 
-// Finds the worst tilt at which a plug's signal tip touches before its shield.
+// Finds the worst tilt at which a plug's signal tip touches before its shield, or out of order.
 data Options {
   design: cli.File,   // the plug and its socket, in JSON
   out: cli.File?,     // the folder for side.svg and end.svg ("views" by default)

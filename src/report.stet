@@ -4,10 +4,12 @@ import unicode { Align }
 import ./check { Check }
 import ./cone { Tilt }
 import ./design { Design }
+import ./lag { Lag }
+import ./order { OrderSweep }
 import ./sweep { Sweep }
 import ./touch { Reading }
 
-// Returns the verdict, and the table of margins for each contact.
+// Returns the verdict, the table of margins for each contact, and any table of lags.
 pub fn summary(checked: Check) -> Text {
   plug = checked.signals
   swept = checked.margins
@@ -27,10 +29,30 @@ pub fn summary(checked: Check) -> Text {
 
   // A name could otherwise forge a line, or send commands to the terminal.
   heading = lines.map(line => printf.replace_control_chars(line)).join("\n")
-  "{heading}\n\n{contact_table(plug, swept)}"
+  var text = "{heading}\n\n{contact_table(plug, swept)}"
+  if checked.lags is some(lags) {
+    text.add("\nSamples out of order: {lags.out_of_order.count(is_out => is_out)}\n")
+    text.add("\n{lag_table(checked.plug, lags)}")
+  }
+
+  text
 }
 
-pub fn verdict(checked: Check) -> Text { shield_verdict(checked.signals, checked.margins.worst()) }
+pub fn verdict(checked: Check) -> Text {
+  if checked.lags is some(lags) and checked.margins.passes() {
+    return order_verdict(checked.plug, lags.tightest())
+  }
+
+  shield_verdict(checked.signals, checked.margins.worst())
+}
+
+fn order_verdict(plug: Design, tightest: Lag) -> Text {
+  name = plug.contacts[tightest.contact].name
+  if tightest.is_early() { return "FAIL, {name} is out of order" }
+  if tightest.slack() == 0 { return "PASS with no margin, {name} is just in order" }
+
+  "PASS, the order holds"
+}
 
 fn shield_verdict(plug: Design, worst: Reading) -> Text {
   claim result.starts_with(
@@ -60,6 +82,10 @@ fn finding(plug: Design, reading: Reading) -> Text {
 
 fn mark(is_failing: Bool) -> Text {
   if is_failing { "FAIL" } else { "ok" }
+}
+
+fn order_mark(is_early: Bool) -> Text {
+  if is_early { "EARLY" } else { "ok" }
 }
 
 fn contact_table(plug: Design, swept: Sweep) -> Text {
@@ -111,10 +137,35 @@ fn contact_rows(plug: Design, swept: Sweep) -> List<List<Text>> {
   rows
 }
 
+fn lag_table(plug: Design, lags: OrderSweep) -> Text {
+  var rows = lags.worst.map(worst => lag_row(plug, worst))
+  rows.insert(0, ["Contact", "Stage", "Waits for", "Worst lag", "Gap", "Lean", "Toward", "Result"])
+  unicode.format_table(rows, List.filled(3, Align.left) + List.filled(4, Align.right))
+}
+
+fn lag_row(plug: Design, worst: Lag) -> List<Text> {
+  contact = plug.contacts[worst.contact]
+  [
+    contact.name,
+    plug.order[contact.stage].name,
+    worst.waits_for(plug),
+    worst.length.text(),
+    worst.gap.text(),
+    angle(worst.tilt.lean),
+    direction(worst.tilt),
+    order_mark(worst.is_early()),
+  ]
+}
+
 // Returns a table with a row for each sampled tilt.
 pub fn sample_table(checked: Check) -> Text {
   var rows = sample_rows(checked.signals, checked.margins)
   rows.insert(0, ["Ring", "Step", "Lean", "Toward", "Margin", "First tip", "Result"])
+  if checked.lags is some(lags) {
+    rows[0].push("Order")
+    for index, is_out in lags.out_of_order { rows[1 + index].push(order_mark(is_out)) }
+  }
+
   unicode.format_table(rows, List.filled(5, Align.right))
 }
 
