@@ -7,15 +7,15 @@ import io
 import system
 import ./check { Check }
 import ./cone { Rings, Steps }
-import ./design
+import ./design { Design }
 import ./report
 import ./sheet
-import ./views
+import ./views { Subject }
 
 // Finds the worst tilt at which a plug's signal tip touches before its shield, or out of order.
 data Options {
   design: cli.File,   // the plug and its socket, in JSON
-  out: cli.File?,     // the folder for side.svg and end.svg ("views" by default)
+  out: cli.File?,     // the folder for the SVG views ("views" by default)
   rings: Rings = 12,  // rings of tilts, from straight in out to the cone's edge
   steps: Steps = 72,  // tilts around each ring
   samples: Bool,      // also list every sampled tilt
@@ -34,23 +34,42 @@ fn save_views(checked: Check, folder: Path, design_file: Path) {
   // The design is never replaced.
   claim before io.save(path, _) { io.is_same_file(path, design_file) returned false }
 
-  // Both views are drawn at the worst tilt, and saved.
-  claim before views.side(_, subject) { identical(subject, views.margins(checked)) }
-  claim before views.end(_, subject) { identical(subject, views.margins(checked)) }
+  // The margins get both views, and so do the lags if there's an order.
   claim if succeeds {
-    views.side called and views.end called and io.save.calls.size == 2
+    io.save.calls.size == if checked.lags is none { 2 } else { 4 }
   }
 
   side: Path = "{folder}/side.svg"
   end: Path = "{folder}/end.svg"
+  order_side: Path = "{folder}/order-side.svg"
+  order_end: Path = "{folder}/order-end.svg"
+  margins = views.margins(checked)
+  lags = views.lags(checked)
+
   io.make_folders(folder)
+  spare_design(side, end, design_file)
+  if lags is not none { spare_design(order_side, order_end, design_file) }
+
+  save_pair(checked.plug, margins, side, end)
+  if lags is some(subject) { save_pair(checked.plug, subject, order_side, order_end) }
+}
+
+fn spare_design(side: Path, end: Path, design_file: Path) {
   if io.is_same_file(side, design_file) or io.is_same_file(end, design_file) {
     fail Failure.bad_input("a view would overwrite the design, so choose another --out")
   }
+}
 
-  margins = views.margins(checked)
-  io.save(side, views.side(checked.plug, margins).svg())
-  io.save(end, views.end(checked.plug, margins).svg())
+fn save_pair(plug: Design, subject: Subject, side: Path, end: Path) {
+  // Both views are drawn of the one subject, and saved.
+  claim before views.side(_, shown) { identical(shown, subject) }
+  claim before views.end(_, shown) { identical(shown, subject) }
+  claim if succeeds {
+    views.side called and views.end called and io.save.calls.size == 2
+  }
+
+  io.save(side, views.side(plug, subject).svg())
+  io.save(end, views.end(plug, subject).svg())
 }
 
 // Returns whether the design passes.

@@ -489,3 +489,64 @@ test "a stage's name can't add a line to the report, or control the terminal" wi
     expect printed.lines().size == plain.lines().size and not printed.has(27)
   })
 }
+
+const all_views = ["side.svg", "end.svg", "order-side.svg", "order-end.svg"]
+
+test "an order gets four views, which all carry the report's verdict" with scenarios {
+  with_tool(() => {
+    write_file("plug.json", hotplug_json)
+    expect run_command("plug.json --rings 1 --steps 4").exit_code == 1
+    for view in all_views {
+      svg = saved("views/{view}")
+      expect svg.contains(">Hot plug: FAIL, VCC is out of order<")
+      expect svg.contains(if view.contains("side") { "Side view" } else { "End view" })
+
+      is_order = view.starts_with("order")
+      expect svg.contains(if is_order { "6.000° toward 11.310°" } else { "0.000° toward 0.000°" })
+      expect svg.contains("#c62828") == is_order and svg.contains(">power<") == is_order
+    }
+  })
+}
+
+test "a design without an order gets no views of one" with scenarios {
+  with_tool(() => {
+    write_file("order-side.svg", boxed_json)
+    expect run_command("order-side.svg --rings 1 --steps 4 --out .").exit_code == 0
+    expect saved("order-side.svg").bytes == boxed_json and read_file("order-end.svg") is none
+  })
+}
+
+test "none of four views is saved if one would replace the design" with scenarios {
+  view = all_views[each(0..4)]
+  with_tool(() => {
+    write_file(view, hotplug_json)
+    stderr = "tiltcheck: a view would overwrite the design, so choose another --out\n"
+    expect run_command("{view} --rings 1 --steps 4 --out .")
+      == CommandResult { exit_code: 2, stderr }
+    expect saved(view).bytes == hotplug_json
+    expect all_views.count(other => read_file(other) is not none) == 1
+  })
+}
+
+test "an order's view that can't be saved exits with 3, and gives no verdict" with scenarios {
+  view = each("order-side.svg", "order-end.svg")
+  with_tool(() => {
+    write_file("plug.json", earthed_json)
+    expect run_command("boxed.json --rings 1 --steps 4 --out views/{view}").exit_code == 0
+    blocked = run_command("plug.json --rings 1 --steps 4")
+    expect blocked.exit_code == 3 and blocked.stdout == ""
+    expect blocked.stderr.starts_with("tiltcheck: the views weren't saved: ")
+  })
+}
+
+test "no stage's name adds markup to a view, and nor does the tightest contact's" with scenarios {
+  hostile = hotplug_json.utf8_lossy()
+    .replace(`"power"`, `"<script>&power"`)
+    .replace(`"VCC"`, `"<script>&VCC"`)
+  with_tool(() => {
+    write_file("hostile.json", hostile)
+    expect run_command("hostile.json --rings 1 --steps 4").exit_code == 1
+    for view in all_views { expect not saved("views/{view}").contains("<script") }
+    expect saved("views/order-end.svg").contains(">&lt;script&gt;&amp;power<")
+  })
+}

@@ -27,7 +27,7 @@ const face_colors = [
 ]
 
 // Dashes also let a face show through another that's level with it.
-const face_dashes = ["34 6", "11 7", "1 6", "20 6 1 6", "4 10"]
+const face_dashes = ["26 5", "11 7", "1 6", "20 6 1 6", "4 10"]
 
 fn Pen.style(self) -> Style {
   match self {
@@ -54,7 +54,19 @@ pub data Stroke { points: List<Vec2<F64>>, pen: Pen }
 pub data Marker { at: Vec2<F64>, pen: Pen, tag: Text? }
 
 // A row of the key. One with a tag explains a marker, and one without explains a stroke.
-pub data KeyRow { pen: Pen, tag: Text?, depth: Text = "", margin: Text = "", name: Text }
+pub data KeyRow {
+  pen: Pen,
+  tag: Text?,
+  depth: Text = "",
+  margin: Text = "",  // or the lag, in a key of lags
+  stage: Text = "",
+  name: Text,
+}
+
+pub table KeyKind | margin_heading: Str | stage_heading: Str {
+  margins         | "Margin, mm"        | ""
+  lags            | "Lag, mm"           | "Stage"
+}
 
 pub data Sheet {
   title: Text,
@@ -62,6 +74,7 @@ pub data Sheet {
   strokes: List<Stroke>,
   markers: List<Marker>,
   key: List<KeyRow>,
+  key_kind: KeyKind = :margins,
   tags_above: F64,  // markers with a greater y are tagged above the drawing, and the rest below
 }
 
@@ -71,7 +84,7 @@ const row_height = 24.0
 const tag_pitch = 26.0
 const tag_room = 56.0
 const tag_stem = 18.0
-const name_column = 235.0
+const stage_column = 235.0
 const least_plot_width = 640.0
 const most_plot_height = 520.0
 
@@ -99,6 +112,14 @@ fn Sheet.fan_room(self) -> F64 {
   1.5 * F64(@markers.count(marker => marker.tag is not none and not marker.at.y > @tags_above))
 }
 
+// Names come after the widest stage, in a key that has stages.
+fn Sheet.name_column(self) -> F64 {
+  var widest = text_width(@key_kind.stage_heading, 13.0)
+  for row in @key { widest = max(widest, text_width(row.stage, 13.0)) }
+
+  if widest == 0.0 { stage_column } else { (stage_column + widest + 15.0).ceil() }
+}
+
 pub fn Sheet.svg(self) -> Text {
   // Nothing is added after the document's proof ends.
   claim result == @document().xml()
@@ -119,6 +140,7 @@ fn Sheet.document(self) -> Html {
   plot = @plot(heading_bottom + tag_room)
   scale_y = plot.top + plot.size.y + @fan_room() + tag_room + 16.0
   key_at = vec2(plot.left + plot.size.x + 50.0, plot.top - 16.0)
+  name_column = @name_column()
 
   var right = border + text_width(@title, 18.0)
   for note in @notes { right = max(right, border + text_width(note, 13.0)) }
@@ -132,7 +154,7 @@ fn Sheet.document(self) -> Html {
   var body = note_lines(@notes)
   body.add(@drawing(plot))
   body.add(scale_bar(plot, scale_y))
-  body.add(key_table(@key, key_at))
+  body.add(key_table(@key, @key_kind, key_at, name_column))
 
   """
     <svg xmlns="http://www.w3.org/2000/svg" width="{width}" height="{height}" viewBox="0 0 {width} {height}"
@@ -266,10 +288,19 @@ fn scale_bar(plot: Plot, y: F64) -> Html {
   "{bar}<text x='{pixels(end + 8.0)}' y='{pixels(y + 2.0)}'>{length.round_to(9)} mm</text>\n"
 }
 
-fn key_table(rows: [KeyRow], at: Vec2<F64>) -> Html {
+fn key_table(rows: [KeyRow], kind: KeyKind, at: Vec2<F64>, name_column: F64) -> Html {
   claim delimiters.count(result) == key_delimiters(rows)
 
-  var html = key_text(at, "Depth, mm", "Margin, mm", "", "#55606c")
+  headings = KeyRow {
+    pen: :travel,
+    tag: none,
+    depth: "Depth, mm",
+    margin: kind.margin_heading,
+    stage: kind.stage_heading,
+    name: "",
+  }
+
+  var html = key_text(at, headings, name_column, "#55606c")
   for index, row in rows {
     start = at + vec2(0.0, row_height * F64(index + 1))
     if row.tag is some(tag) {
@@ -280,19 +311,19 @@ fn key_table(rows: [KeyRow], at: Vec2<F64>) -> Html {
     }
 
     color = if row.pen is :early { row.pen.style().color } else { "#1c232b" }
-    html.add(key_text(start, row.depth, row.margin, row.name, color))
+    html.add(key_text(start, row, name_column, color))
   }
 
   html
 }
 
-fn key_text(at: Vec2<F64>, depth: Str, margin: Str, name: Str, color: Str) -> Html {
+fn key_text(at: Vec2<F64>, row: KeyRow, name_column: F64, color: Str) -> Html {
   claim delimiters.count(result) == Template.key_text.delimiters()
 
   """
     <g transform="translate({pixels(at.x)} {pixels(at.y + 4.0)})" fill="{color}">
-    <text x="115" text-anchor="end">{depth}</text><text x="{name_column - 15.0}" text-anchor="end">{margin}</text>
-    <text x="{name_column}">{name}</text></g>
+    <text x="115" text-anchor="end">{row.depth}</text><text x="{stage_column - 15.0}" text-anchor="end">{row.margin}</text>
+    <text x="{stage_column}">{row.stage}</text><text x="{name_column}">{row.name}</text></g>
 
     """
 }
@@ -305,7 +336,7 @@ table Template | tags: Int | attributes: Int {
   ring         | 1         | 8
   badge        | 3         | 9
   scale_bar    | 3         | 8
-  key_text     | 8         | 7
+  key_text     | 10        | 8
 }
 
 // Each tag has two angle brackets, and each attribute has two quotes.

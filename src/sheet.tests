@@ -5,7 +5,7 @@ fn sheet_with(name: Str) -> Sheet {
     notes: [name],
     strokes: [Stroke { points: [vec2(0.0, 0.0), vec2(8.0, 2.0)], pen: :shield }],
     markers: [Marker { at: vec2(8.0, 2.0), pen: :early, tag: name }],
-    key: [KeyRow { pen: :early, tag: name, depth: name, margin: name, name }],
+    key: [KeyRow { pen: :early, tag: name, depth: name, margin: name, stage: name, name }],
     tags_above: 0.0,
   }
 }
@@ -52,6 +52,7 @@ fn texts_in(svg: Str) -> List<Text> {
 }
 
 test "the heading, the tags and the key are all written, with each value in its column" {
+  (key_kind, headings) = each((KeyKind.margins, "Margin, mm|"), (KeyKind.lags, "Lag, mm|Stage"))
   drawn = Sheet {
     ..sheet_with("title"),
     notes: ["note"],
@@ -59,11 +60,30 @@ test "the heading, the tags and the key are all written, with each value in its 
       Marker { at: vec2(0.0, 0.0), pen: :safe, tag: "low" },
       Marker { at: vec2(8.0, 2.0), pen: :early, tag: "high" },
     ],
-    key: [KeyRow { pen: :early, tag: "tag", depth: "depth", margin: "margin", name: "name" }],
+    key: [
+      KeyRow {
+        pen: :early,
+        tag: "tag",
+        depth: "depth",
+        margin: "margin",
+        stage: "stage",
+        name: "name",
+      },
+    ],
+    key_kind,
   }
 
   expect texts_in(drawn.svg()).join("|")
-    == "title|note|high|low|1 mm|Depth, mm|Margin, mm||tag|depth|margin|name"
+    == "title|note|high|low|1 mm|Depth, mm|{headings}||tag|depth|margin|stage|name"
+}
+
+test "a long stage moves the names along, and widens the sheet" {
+  var drawn = sheet_with("A")
+  drawn.key[0].stage = ""
+  expect drawn.svg().contains(`<text x="235">A</text>`) and drawn.svg().contains(`width="994"`)
+
+  drawn.key[0].stage = "W".repeat(20)
+  expect drawn.svg().contains(`<text x="419">A</text>`) and drawn.svg().contains(`width="1178"`)
 }
 
 test "nothing is red but what has the early pen" {

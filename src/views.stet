@@ -3,9 +3,10 @@ import vectors { Vec2, Vec3, vec2, vec3 }
 import extra/space { Bounds, Mat4 }
 import ./check { Check }
 import ./design { Design, Face }
+import ./lag { Lag }
 import ./report
 import ./scene { Scene }
-import ./sheet { KeyRow, Marker, Pen, Sheet, Stroke }
+import ./sheet { KeyKind, KeyRow, Marker, Pen, Sheet, Stroke }
 import ./touch { Reading }
 
 const shield_tag = "S"
@@ -16,6 +17,7 @@ pub data Subject {
   reading: Reading,     // of every contact, whether or not it's a signal tip
   finding: Text,        // why this tilt is the one that's shown
   parts: List<KeyRow>,  // the shield's row, and then each contact's
+  key_kind: KeyKind,
 }
 
 // Returns the signal tips' margins at their worst tilt.
@@ -31,6 +33,22 @@ pub fn margins(checked: Check) -> Subject {
     reading,
     finding: "the margin is {worst.margin().text()} mm",
     parts: margin_rows(checked.plug, reading),
+    key_kind: :margins,
+  }
+}
+
+// Returns every contact's lag at the tightest one's worst tilt, or none if there's no order.
+pub fn lags(checked: Check) -> Subject? {
+  plug = checked.plug
+  tightest = (try checked.lags).tightest()
+  reading = touch.measure(plug, tightest.tilt)
+  name = plug.contacts[tightest.contact].name
+  Subject {
+    verdict: report.verdict(checked),
+    reading,
+    finding: "{name} has a lag of {tightest.length.text()} mm and needs {tightest.gap.text()} mm",
+    parts: lag_rows(plug, reading, lag.measure(plug, tightest.tilt)),
+    key_kind: :lags,
   }
 }
 
@@ -67,6 +85,7 @@ pub fn side(plug: Design, subject: Subject) -> Sheet {
     strokes,
     markers: markers(subject, posed, camera),
     key,
+    key_kind: subject.key_kind,
     tags_above: F64.infinity(),
   }
 }
@@ -96,6 +115,7 @@ pub fn end(plug: Design, subject: Subject) -> Sheet {
     strokes,
     markers: markers(subject, posed, camera),
     key,
+    key_kind: subject.key_kind,
     tags_above: bounds.center().y,
   }
 }
@@ -253,6 +273,23 @@ fn margin_rows(plug: Design, reading: Reading) -> List<KeyRow> {
       tag: contact_tag(index),
       depth: reading.tips[index].text(),
       margin: if is_signal { margin.text() } else { "" },
+      name: contact.name,
+    })
+  }
+
+  rows
+}
+
+fn lag_rows(plug: Design, reading: Reading, measured: [Lag]) -> List<KeyRow> {
+  var rows: List<KeyRow> = [shield_row(plug, reading)]
+  for index, contact in plug.contacts {
+    own = measured.first_where(found => found.contact == index)  // none if it waits for nothing
+    rows.push(KeyRow {
+      pen: if own is some(found) and found.is_early() { :early } else { :safe },
+      tag: contact_tag(index),
+      depth: reading.tips[index].text(),
+      margin: own?.length.text() else "",
+      stage: plug.order[contact.stage].name,
       name: contact.name,
     })
   }

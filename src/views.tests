@@ -6,7 +6,13 @@ fn is_at(marker: Marker, x: F64, y: F64) -> Bool { (marker.at - vec2(x, y)).leng
 
 fn margins_at(plug: Design, tilt: Tilt) -> Subject {
   reading = touch.measure(plug, tilt)
-  Subject { verdict: "", reading, finding: "", parts: margin_rows(plug, reading) }
+  Subject {
+    verdict: "",
+    reading,
+    finding: "",
+    parts: margin_rows(plug, reading),
+    key_kind: :margins,
+  }
 }
 
 test "each view marks the touch points where they belong" {
@@ -65,6 +71,35 @@ test "a contact that isn't a signal tip is marked, with no margin and never in r
   expect drawn.key[1..3] == [
     KeyRow { pen: :safe, tag: "1", depth: "3.000000", name: "P1" },
     KeyRow { pen: :early, tag: "2", depth: "4.500000", margin: "-0.500000", name: "P2" },
+  ]
+}
+
+test "an order's views show the tightest contact's worst tilt, with what's early there in red" {
+  // P2 and P3 are each early when the plug leans away from them, and P3 is the earlier.
+  tips = [vec3(0.0, 0.0, 9.0), vec3(-4.0, 0.0, 7.0), vec3(6.0, 0.0, 7.0), vec3(0.0, 0.0, -1.0)]
+  var plug = flat_plug(30.0, [vec3(0.0, 0.0, 0.0)], tips)
+  plug.order = [
+    Stage { name: "earth", is_signal: false },
+    Stage { name: "mains", is_signal: false, gap: 0.5 },
+    Stage { name: "data" },
+  ]
+  for index, stage in [0, 1, 1, 2] { plug.contacts[index].stage = stage }
+
+  checked = check.run(plug, 1, 4)
+  subject = lags(checked) else panic("it has an order")
+  drawn = each(side(plug, subject), end(plug, subject))
+  expect drawn.title == "Plug: FAIL, P3 is out of order" and drawn.key_kind == :lags
+  expect drawn.title == side(plug, margins(checked)).title
+  expect drawn.notes[0].ends_with(
+    "30.000° toward 180.000°, where P3 has a lag of -1.267949 mm and needs 0.500000 mm."
+  )
+  expect drawn.markers.map(marker => marker.pen) == [:shield, :safe, :safe, :early, :safe]
+  expect drawn.key[..5].map(row => "{row.name}|{row.stage}|{row.depth}|{row.margin}") == [
+    "Shield||5.000000|",
+    "P1|earth|-2.794229|",
+    "P2|mains|0.937822|3.732051",
+    "P3|mains|-4.062178|-1.267949",
+    "P4|data|5.866025|0.866025",
   ]
 }
 
