@@ -3,13 +3,16 @@ import ./cone { Rings, Steps }
 import ./design { Design }
 import ./order { OrderSweep }
 import ./sweep { Sweep }
+import ./touch { Reading }
 
 pub type Check {
   pub readonly plug: Design,
   pub readonly signals: Design,    // the plug with just its signal tips
   pub readonly margins: Sweep,     // of `signals`
+  pub readonly worst: Reading,     // of `margins`, kept because finding it reads every sample
   pub readonly lags: OrderSweep?,  // none if the plug has no order
 }
+  claim identical(@worst, @margins.worst())
 
 pub fn run(plug: Design, rings: Rings, steps: Steps) -> Check {
   claim identical(result.plug, plug) and identical(result.signals, plug.signals())
@@ -18,7 +21,7 @@ pub fn run(plug: Design, rings: Rings, steps: Steps) -> Check {
   signals = plug.signals()
   margins = sweep.run(signals, rings, steps)
   lags: OrderSweep? = if plug.order.is_empty() { none } else { order.run(plug, margins) }
-  Check { plug, signals, margins, lags }
+  Check { plug, signals, margins, worst: margins.worst(), lags }
 }
 
-pub fn Check.passes(self) -> Bool { @margins.passes() and (@lags?.holds() else true) }
+pub fn Check.passes(self) -> Bool { not @worst.is_failing() and (@lags?.holds() else true) }

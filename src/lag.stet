@@ -101,7 +101,13 @@ pub fn leads(plug: Design, contact: Contact) -> List<Lead> {
 
 fn probe_of(contact: Contact) -> Probe { Probe { point: contact.tip, face: contact.face } }
 
-// Returns the depth at which a lead is made, with no rounding.
+// Returns the depth at which a lead is made.
+fn depth_of(turn: Quat<F64>, lead: Lead) -> Depth {
+  lead.probes.map(probe => touch.depth_of(turn, probe.point, probe.face)).min()
+    else panic("a lead has a probe")
+}
+
+// The same, with no rounding.
 fn travel_of(turn: Quat<F64>, lead: Lead) -> F64 {
   lead.probes.map(probe => touch.travel(turn, probe.point, probe.face)).min()
     else panic("a lead has a probe")
@@ -117,9 +123,9 @@ pub fn Lag.waits_for(self, plug: Design) -> Name {
   turn = touch.rotation(touch.lean_vector(@tilt))
   awaited = leads(plug, plug.contacts[@contact])
   last = last_travel(turn, awaited)
+  last_depth = awaited.map(lead => depth_of(turn, lead)).max()
   named = awaited.first_where(lead => {
-    travel = travel_of(turn, lead)
-    touch.rounded(travel) == touch.rounded(last) or last - travel < touch.noise
+    depth_of(turn, lead) == last_depth or last - travel_of(turn, lead) < touch.noise
   })
 
   named?.name else panic("one of the leads is the last")

@@ -14,7 +14,7 @@ pub fn summary(checked: Check) -> Text {
   plug = checked.signals
   swept = checked.margins
   grid = swept.grid
-  worst = swept.worst()
+  worst = checked.worst
   failing = swept.sampled.count(reading => reading.is_failing())
   lines: List<Text> = [
     "{plug.name}: {verdict(checked)}",
@@ -39,11 +39,11 @@ pub fn summary(checked: Check) -> Text {
 }
 
 pub fn verdict(checked: Check) -> Text {
-  if checked.lags is some(lags) and checked.margins.passes() {
+  if checked.lags is some(lags) and not checked.worst.is_failing() {
     return order_verdict(checked.plug, lags.tightest())
   }
 
-  shield_verdict(checked.signals, checked.margins.worst())
+  shield_verdict(checked.signals, checked.worst)
 }
 
 fn order_verdict(plug: Design, tightest: Lag) -> Text {

@@ -26,7 +26,7 @@ pub fn margins(checked: Check) -> Subject {
   claim identical(result.reading, touch.measure(checked.plug, checked.margins.worst().tilt))
   claim result.parts == margin_rows(checked.plug, result.reading)
 
-  worst = checked.margins.worst()
+  worst = checked.worst
   reading = touch.measure(checked.plug, worst.tilt)
   Subject {
     verdict: report.verdict(checked),
