@@ -53,8 +53,7 @@ pub fn travel<T: Elementary>(turn: Quat<T>, point: Vec3<F64>, face: Face) -> T {
 }
 
 pub fn depth_of(turn: Quat<F64>, point: Vec3<F64>, face: Face) -> Depth {
-  Millimeters.from_float(travel(turn, point, face), :half_even)
-    else panic("a design's ranges keep its depths in range")
+  design.to_nanometer(travel(turn, point, face))
 }
 
 pub fn measure(plug: Design, tilt: Tilt) -> Reading {
