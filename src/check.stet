@@ -18,10 +18,18 @@ pub fn run(plug: Design, rings: Rings, steps: Steps) -> Check {
   claim identical(result.plug, plug) and identical(result.signals, plug.signals())
   claim identical(result.margins, sweep.run(result.signals, rings, steps))
 
+  // An order is never skipped, and it's checked on the whole plug.
+  claim (result.lags is none) == plug.order.is_empty()
+  claim if result.lags is some(lags) { identical(lags, order.run(plug, result.margins)) }
+
   signals = plug.signals()
   margins = sweep.run(signals, rings, steps)
   lags: OrderSweep? = if plug.order.is_empty() { none } else { order.run(plug, margins) }
   Check { plug, signals, margins, worst: margins.worst(), lags }
 }
 
-pub fn Check.passes(self) -> Bool { not @worst.is_failing() and (@lags?.holds() else true) }
+pub fn Check.passes(self) -> Bool {
+  claim result == (@margins.passes() and (if @lags is some(lags) { lags.holds() } else { true }))
+
+  not @worst.is_failing() and (@lags?.holds() else true)
+}

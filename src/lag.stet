@@ -21,8 +21,56 @@ pub fn Lag.is_early(self) -> Bool {
   @slack() < 0
 }
 
+// These state the rules for the claims, apart from the code. Their depths are in nanometers.
+spec fn waits(plug: Design, contact: Contact) -> Bool {
+  contact.stage > 0 or (plug.order.get(contact.stage)?.is_signal else true)
+}
+
+spec fn has_touched(reading: Reading, contact: Int, depth: Int) -> Bool {
+  reading.tips.get(contact) is some(tip) and tip.units <= depth
+}
+
+spec fn is_made(plug: Design, reading: Reading, stage: Int, depth: Int) -> Bool {
+  if plug.order.get(stage) is some(found) and found.needs is :any {
+    any index, contact in plug.contacts {
+      contact.stage == stage and has_touched(reading, index, depth)
+    }
+  } else {
+    every index, contact in plug.contacts {
+      if contact.stage == stage { has_touched(reading, index, depth) }
+    }
+  }
+}
+
+// Whether all that a stage's contacts wait for has been made.
+spec fn is_ready(plug: Design, reading: Reading, stage: Int, depth: Int) -> Bool {
+  (every earlier in 0..stage { is_made(plug, reading, earlier, depth) })
+    and (reading.shield.units <= depth
+      or (plug.order.get(stage) is some(found) and not found.is_signal))
+}
+
+// Whether a contact touches exactly `length` after the last thing that it waits for.
+spec fn is_behind_by(plug: Design, reading: Reading, contact: Int, length: Int) -> Bool {
+  plug.contacts.get(contact) is some(own)
+    and reading.tips.get(contact) is some(tip)
+    and is_ready(plug, reading, own.stage, tip.units - length)
+    and not is_ready(plug, reading, own.stage, tip.units - length - 1)
+}
+
 // Returns the position of each contact that waits for anything.
 pub fn waiting(plug: Design) -> List<Int> {
+  claim every index in result {
+    0 <= index < plug.contacts.size and waits(plug, plug.contacts[index])
+  }
+
+  claim every index, contact in plug.contacts {
+    if waits(plug, contact) { result.has(index) }
+  }
+
+  claim every later, index in result {
+    every earlier in result[..later] { earlier < index }
+  }
+
   var positions = List<Int>()
   for index, contact in plug.contacts {
     if contact.stage > 0 or plug.is_signal(contact) { positions.push(index) }
@@ -31,9 +79,31 @@ pub fn waiting(plug: Design) -> List<Int> {
   positions
 }
 
+spec fn is_parted(plug: Design, reading: Reading, found: Lag) -> Bool {
+  is_behind_by(plug, reading, found.contact, found.gap.units - 1)
+    or is_behind_by(plug, reading, found.contact, found.gap.units + 1)
+}
+
 // Returns the lag of each contact that waits for anything, in the design's order.
 pub fn measure(plug: Design, tilt: Tilt) -> List<Lag> {
   require plug.order.size > 0
+  claim result.size == waiting(plug).size
+  claim every at, found in result {
+    found.contact == waiting(plug)[at] and identical(found.tilt, tilt)
+  }
+
+  claim every found in result {
+    found.gap == plug.order[plug.contacts[found.contact].stage].gap
+  }
+
+  // Each lag is exact, unless it ties with its gap and is a nanometer from it.
+  claim every found in result {
+    depths = touch.measure(plug, tilt)
+    is_behind_by(plug, depths, found.contact, found.length.units)
+      or (found.length == found.gap
+        and is_parted(plug, depths, found)
+        and ties(plug, plug.contacts[found.contact], tilt))
+  }
 
   reading = touch.measure(plug, tilt)
   made = List.filled_by(plug.order.size, stage => made_at(plug, reading, stage))
@@ -42,8 +112,26 @@ pub fn measure(plug: Design, tilt: Tilt) -> List<Lag> {
 
 // Returns the depth at which a stage is made.
 fn made_at(plug: Design, reading: Reading, stage: Int) -> Depth {
+  claim every depth: Int {
+    is_made(plug, reading, stage, depth) == (result.units <= depth)
+  }
+
   var depths = List<Depth>()
   for index, contact in plug.contacts {
+    invariant every done in 0..index {
+      if plug.contacts[done].stage == stage {
+        done < reading.tips.size and depths.has(reading.tips[done])
+      }
+    }
+
+    invariant every found in depths {
+      any done in 0..index {
+        plug.contacts[done].stage == stage
+          and done < reading.tips.size
+          and reading.tips[done] == found
+      }
+    }
+
     if contact.stage == stage { depths.push(reading.tips[index]) }
   }
 
@@ -57,6 +145,18 @@ fn made_at(plug: Design, reading: Reading, stage: Int) -> Depth {
 
 // `made` has the depth at which each stage is made.
 fn lag_of(plug: Design, reading: Reading, made: [Depth], index: Int) -> Lag {
+  proved require 0 <= index < plug.contacts.size and waits(plug, plug.contacts[index])
+  proved require every stage, own in made {
+    every depth: Int { is_made(plug, reading, stage, depth) == (own.units <= depth) }
+  }
+
+  claim result.contact == index and identical(result.tilt, reading.tilt)
+  claim result.gap == plug.order[plug.contacts[index].stage].gap
+  claim is_behind_by(plug, reading, index, result.length.units)
+    or (result.length == result.gap
+      and is_parted(plug, reading, result)
+      and ties(plug, plug.contacts[index], reading.tilt))
+
   contact = plug.contacts[index]
   stage = plug.order[contact.stage]
   var last = made[..contact.stage].max() else reading.shield
@@ -64,11 +164,11 @@ fn lag_of(plug: Design, reading: Reading, made: [Depth], index: Int) -> Lag {
 
   // If a tie is halfway between two nanometers, its two depths can be rounded opposite ways.
   length = reading.tips[index] - last
-  is_parted = (length - stage.gap).abs() == touch.nanometer and ties(plug, contact, reading.tilt)
+  is_tie = (length - stage.gap).abs() == touch.nanometer and ties(plug, contact, reading.tilt)
   Lag {
     contact: index,
     tilt: reading.tilt,
-    length: if is_parted { stage.gap } else { length },
+    length: if is_tie { stage.gap } else { length },
     gap: stage.gap,
   }
 }

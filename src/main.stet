@@ -35,6 +35,14 @@ fn save_views(checked: Check, folder: Path, design_file: Path) {
   claim before io.save(path, _) { io.is_same_file(path, design_file) returned false }
 
   // The margins get both views, and so do the lags if there's an order.
+  claim before save_pair(plug, subject, _, _) {
+    identical(plug, checked.plug)
+      and (identical(subject, views.margins(checked))
+        or (views.lags(checked) is some(other) and identical(subject, other)))
+  }
+
+  claim if succeeds { save_pair(subject: views.margins(checked)) returned _ }
+  claim if succeeds and views.lags(checked) is some(shown) { save_pair(subject: shown) returned _ }
   claim if succeeds {
     io.save.calls.size == if checked.lags is none { 2 } else { 4 }
   }

@@ -11,17 +11,71 @@ pub type OrderSweep {
   pub readonly worst: List<Lag>,          // one for each contact that waits for anything
 }
 
+spec fn none_is_early(lags: [Lag]) -> Bool {
+  every found in lags { found.length >= found.gap }
+}
+
+spec fn is_no_higher(worst: [Lag], lags: [Lag]) -> Bool {
+  worst.size == lags.size and every index, found in lags { worst[index].length <= found.length }
+}
+
 // Checks every tilt that the margins were, and then searches for each contact's worst.
 pub fn run(plug: Design, margins: Sweep) -> OrderSweep {
-  var worst = lag.measure(plug, margins.samples[0].tilt), out_of_order = List<Bool>()
-  for sample in margins.samples {
+  proved require identical(margins.grid.half_angle, plug.half_angle)
+
+  // A sample is out of order exactly when a contact is early there.
+  claim result.out_of_order.size == margins.sampled.size
+  claim every index, sample in margins.sampled {
+    result.out_of_order[index] == any found in lag.measure(plug, sample.tilt) { found.is_early() }
+  }
+
+  // No contact has a lower lag than its worst, at any tilt that was checked.
+  claim every sample in margins.sampled {
+    is_no_higher(result.worst, lag.measure(plug, sample.tilt))
+  }
+
+  claim every tilt in result.refined { is_no_higher(result.worst, lag.measure(plug, tilt)) }
+
+  // Each worst lag is that contact's own, at its tilt.
+  claim result.worst.size == lag.waiting(plug).size
+  claim every index, found in result.worst { found.contact == lag.waiting(plug)[index] }
+  claim every found in result.worst {
+    found.gap == plug.order[plug.contacts[found.contact].stage].gap
+  }
+
+  claim every index, found in result.worst {
+    if lag.measure(plug, found.tilt) returns own {
+      index < own.size and identical(found, own[index])
+    }
+  }
+
+  // Every tilt is in the cone.
+  claim every tilt in result.refined { tilt.is_inside(plug.half_angle) }
+  claim every found in result.worst { found.tilt.is_inside(plug.half_angle) }
+
+  var worst = lag.measure(plug, margins.sampled[0].tilt), out_of_order = List<Bool>()
+  for sample in margins.sampled {
+    invariant every index, found in worst {
+      if lag.measure(plug, found.tilt) returns own {
+        index < own.size and identical(found, own[index])
+      }
+    }
+
     lags = lag.measure(plug, sample.tilt)
     out_of_order.push(lags.any(found => found.is_early()))
     keep_worst(edit worst, lags)
   }
 
   refined = margins.refined.map(reading => reading.tilt) + worst.map(start => search(plug, start))
-  for tilt in refined { keep_worst(edit worst, lag.measure(plug, tilt)) }
+  for tilt in refined {
+    invariant every index, found in worst {
+      if lag.measure(plug, found.tilt) returns own {
+        index < own.size and identical(found, own[index])
+      }
+    }
+
+    keep_worst(edit worst, lag.measure(plug, tilt))
+  }
 
   OrderSweep { out_of_order, refined, worst }
 }
@@ -29,6 +83,13 @@ pub fn run(plug: Design, margins: Sweep) -> OrderSweep {
 // Of equal lags, the one that was checked first is kept.
 fn keep_worst(edit worst: List<Lag>, lags: [Lag]) {
   require worst.size == lags.size
+  claim worst.size == lags.size
+  claim every index, found in lags {
+    identical(
+      worst[index],
+      if found.length < (old worst)[index].length { found } else { (old worst)[index] },
+    )
+  }
 
   for index, found in lags {
     if found.length < worst[index].length { worst[index] = found }
@@ -37,13 +98,37 @@ fn keep_worst(edit worst: List<Lag>, lags: [Lag]) {
 
 // A lag is the lowest of a contact's margins over its leads.
 fn search(plug: Design, start: Lag) -> Tilt {
+  claim result.is_inside(plug.half_angle)
+
   contact = plug.contacts[start.contact]
   refine.worst_tilt(plug.half_angle, contact, lag.leads(plug, contact), start.tilt)
 }
 
 // Returns the worst lag that has the least slack. A tie goes to the contact that's listed first.
 pub fn OrderSweep.tightest(self) -> Lag {
+  claim any index, found in @worst {
+    identical(result, found)
+      and (every other in @worst { found.length - found.gap <= other.length - other.gap })
+      and (every earlier in @worst[..index] {
+        found.length - found.gap < earlier.length - earlier.gap
+      })
+  }
+
   @worst.min_by(found => found.slack()) else panic("a signal tip waits for the shield")
 }
 
-pub fn OrderSweep.holds(self) -> Bool { not @tightest().is_early() }
+pub fn OrderSweep.holds(self) -> Bool {
+  claim result == none_is_early(@worst)
+
+  not @tightest().is_early()
+}
+
+// The order never holds if a contact is early at a tilt that was checked.
+pub proof fn nothing_early_passes(plug: Design, margins: Sweep, tilt: Tilt) {
+  require plug.order.size > 0 and identical(margins.grid.half_angle, plug.half_angle)
+  claim if run(plug, margins) returns swept {
+    is_checked = (any sample in margins.sampled { identical(sample.tilt, tilt) })
+      or (any other in swept.refined { identical(other, tilt) })
+    if is_checked and swept.holds() { none_is_early(lag.measure(plug, tilt)) }
+  }
+}

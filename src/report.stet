@@ -39,6 +39,8 @@ pub fn summary(checked: Check) -> Text {
 }
 
 pub fn verdict(checked: Check) -> Text {
+  claim result.starts_with(if checked.passes() { "PASS" } else { "FAIL" })
+
   if checked.lags is some(lags) and not checked.worst.is_failing() {
     return order_verdict(checked.plug, lags.tightest())
   }
@@ -47,6 +49,8 @@ pub fn verdict(checked: Check) -> Text {
 }
 
 fn order_verdict(plug: Design, tightest: Lag) -> Text {
+  claim result.starts_with(if tightest.length < tightest.gap { "FAIL" } else { "PASS" })
+
   name = plug.contacts[tightest.contact].name
   if tightest.is_early() { return "FAIL, {name} is out of order" }
   if tightest.slack() == 0 { return "PASS with no margin, {name} is just in order" }
@@ -144,6 +148,11 @@ fn lag_table(plug: Design, lags: OrderSweep) -> Text {
 }
 
 fn lag_row(plug: Design, worst: Lag) -> List<Text> {
+  // A contact is marked EARLY exactly when its worst lag is less than its gap.
+  claim result.size == 8 and result[0] == plug.contacts[worst.contact].name
+  claim result[3] == worst.length.text() and result[4] == worst.gap.text()
+  claim result[7] == if worst.length < worst.gap { "EARLY" } else { "ok" }
+
   contact = plug.contacts[worst.contact]
   [
     contact.name,

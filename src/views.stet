@@ -39,6 +39,14 @@ pub fn margins(checked: Check) -> Subject {
 
 // Returns every contact's lag at the tightest one's worst tilt, or none if there's no order.
 pub fn lags(checked: Check) -> Subject? {
+  claim (result is none) == (checked.lags is none)
+  claim if result is some(subject) and checked.lags is some(swept) {
+    tilt = swept.tightest().tilt
+    subject.verdict == report.verdict(checked)
+      and identical(subject.reading, touch.measure(checked.plug, tilt))
+      and subject.parts == lag_rows(checked.plug, subject.reading, lag.measure(checked.plug, tilt))
+  }
+
   plug = checked.plug
   tightest = (try checked.lags).tightest()
   reading = touch.measure(plug, tightest.tilt)
@@ -281,6 +289,33 @@ fn margin_rows(plug: Design, reading: Reading) -> List<KeyRow> {
 }
 
 fn lag_rows(plug: Design, reading: Reading, measured: [Lag]) -> List<KeyRow> {
+  proved require every later, found in measured {
+    every other in measured[..later] { other.contact != found.contact }
+  }
+
+  // The key gives each part its own depth, and each contact its own stage.
+  claim result.size == 1 + plug.contacts.size
+  claim result[0].name == plug.shield.name and result[0].depth == reading.shield.text()
+  claim every index, contact in plug.contacts {
+    row = result[1 + index]
+    row.name == contact.name
+      and row.depth == reading.tips[index].text()
+      and row.stage == plug.order[contact.stage].name
+      and row.tag == contact_tag(index)
+  }
+
+  // It has its own lag, and is red exactly when that's less than its gap.
+  claim every index in 0..plug.contacts.size {
+    every found in measured {
+      if found.contact == index { result[1 + index].margin == found.length.text() }
+    }
+  }
+
+  claim every index in 0..plug.contacts.size {
+    is_red = any found in measured { found.contact == index and found.length < found.gap }
+    result[1 + index].pen == if is_red { Pen.early } else { Pen.safe }
+  }
+
   var rows: List<KeyRow> = [shield_row(plug, reading)]
   for index, contact in plug.contacts {
     own = measured.first_where(found => found.contact == index)  // none if it waits for nothing
