@@ -93,3 +93,15 @@ test "a contact that isn't a signal tip changes no margin, count or mark" {
     expect sample_table(checked).lines()[index].starts_with(line)
   }
 }
+
+test "with an order, a tie with the shield is just in order, and an early tip keeps its verdict" {
+  (z, heading, result) = each(
+    (0.000001, "Plug: FAIL, P2 touches before Shield\n", "  EARLY\n"),
+    (0.0, "Plug: PASS with no margin, P2 is just in order\n", "  ok\n"),
+    (-0.000001, "Plug: PASS, the order holds\n", "  ok\n"),
+  )
+  var plug = flat_plug(0.0, [vec3(0.0, 0.0, 0.0)], [vec3(1.0, 0.0, -1.0), vec3(2.0, 0.0, z)])
+  plug.order = [Stage { name: "data" }]
+  printed = summary(check.run(plug, 1, 4))
+  expect printed.starts_with(heading) and printed.ends_with(result)
+}

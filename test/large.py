@@ -45,10 +45,37 @@ assert check(plug(89, [[-1e6, 3e5, 0], [1e6, -3e5, 0]], [("A", [0, 0, 0])])) == 
 names = [f"</text><script>'\"&\x01{index}" for index in range(500)]
 assert check(plug(10, circle(20, 360, 0), zip(names, circle(15, 500, -1)))) == (0, 1.0)
 
-for view in ["views/side.svg", "views/end.svg"]:
-    elements = list(ElementTree.parse(view).iter())
+
+
+def read_view(view, names):
+    elements = list(ElementTree.parse(f"views/{view}.svg").iter())
     tags = {element.tag.removeprefix(SVG) for element in elements}
     assert tags == {"svg", "rect", "text", "polyline", "circle", "g"}, tags
-    assert sum(element.get("class") == "touch" for element in elements) == 360 + 500
     texts = {element.text for element in elements}
     assert all(name.replace("\x01", "\ufffd") in texts for name in names)
+    return sum(element.get("class") == "touch" for element in elements)
+
+
+assert read_view("side", names) == read_view("end", names) == 360 + 500
+
+
+def staged(design, stages, setback):
+    """Deals the contacts out to the stages, each of which is set further back than the last."""
+    design["order"] = [{"name": name} for name in stages]
+    for index, contact in enumerate(design["contacts"]):
+        contact["stage"] = stages[index % len(stages)]
+        contact["tip"][2] -= setback * (index % len(stages))
+    return design
+
+
+# Two tips that are 5 mm apart stay in order up to 30 degrees if one is set back by 5 tan 30, or 2.887.
+pair = plug(30, [[0, 0, 9]], [("A", [0, 0, 0]), ("B", [3, 4, 0])])
+assert check(staged(pair, ["a", "b"], 2.886), "--rings", "1000", "--steps", "3600")[0] == 1
+
+# Across 30 mm and at 10 degrees, that's 5.2898 mm.
+for count, setback, exit_code in [(3, 5.29, 0), (3, 5.28, 1), (500, 5.29, 0)]:
+    stages = [f"stage {name}" for name in names[:count]]
+    design = staged(plug(10, circle(20, 360, 0), zip(names, circle(15, 500, -1))), stages, setback)
+    assert check(design) == (exit_code, 1.0)
+    for view in ["order-side", "order-end"]:
+        assert read_view(view, names + stages) > 500
