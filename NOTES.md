@@ -66,4 +66,5 @@ None.
 - Control characters in a name are shown as U+FFFD in the report, as are those that XML forbids in
   the views.
 - Every sample is kept in memory. The largest grid takes about 500 MB with five contacts, and 1.8 GB
-  with `--samples`. Each further contact adds about 30 MB.
+  with `--samples`. Each further signal tip adds about 30 MB. An order adds about 0.6 GB to
+  `--samples`, and doubles the time.

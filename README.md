@@ -2,7 +2,8 @@
 
 Checks that a plug's shield touches its socket before any signal contact does, across the tilts that
 the guide allows. It samples the guide's cone in rings, refines the worst tilt between the samples,
-prints a table of margins, and saves side and end views of the plug at that tilt.
+prints a table of margins, and saves side and end views of the plug at that tilt. If the design
+has [a mating order](#a-mating-order), such as ground, then power, then data, it checks that too.
 
     stet build
     tmp/main examples/notched.json
@@ -33,15 +34,15 @@ The views are saved as views/side.svg and views/end.svg. examples/boxed.json is 
 | `--out DIR` | The folder for the views |
 | `--rings N` | Rings of tilts, from 1 to 1000, and 12 by default |
 | `--steps N` | Tilts around each ring, from 4 to 3600, and 72 by default |
-| `--samples` | Also lists every sampled tilt, marked `ok` or `FAIL` |
+| `--samples` | Also lists every sampled tilt, marked `ok` or `FAIL`, and with an order, `ok` or `EARLY` |
 
 It exits with 0 if the design passes, 1 if it fails, 2 for bad input and 3 if output was lost. If
 the program that reads its report quits early, as `head` may, it ends quietly with 141.
 
-**Refining searches the whole cone,** so a coarse grid finds the same worst margin as a fine one, apart
-from rounding in the last digit. For example, examples/narrow.json fails by 0.003541 mm at a lean of
-only 0.954°, and `--rings 3 --steps 4` finds that, though all of its samples pass. That the search
-always ends and misses nothing is tested, and not proved.
+**Refining searches the whole cone,** so a coarse grid finds the same worst margin or lag as a fine
+one, apart from rounding in the last digit. For example, examples/narrow.json fails by 0.003541 mm at
+a lean of only 0.954°, and `--rings 3 --steps 4` finds that, though all of its samples pass. That the
+search always ends and misses nothing is tested, and not proved.
 
 ## A design
 
@@ -73,7 +74,44 @@ Lengths are in millimeters and angles in degrees. z runs along the guide's axis,
   a face slopes.
 - A part's **depth** is the z of the plug's origin when that part first touches its face. A contact's
   **margin** is its depth less the shield's, so a negative one fails. Depths are rounded to the
-  nanometer before they're compared, and two that are within a picometer always tie.
+  nanometer before they're compared, and two that are within a picometer always tie. A tie passes.
+
+## A mating order
+
+A design may list its stages, earliest first. Every contact then names its `"stage"`.
+
+```json
+"order": [
+  {"name": "earth", "signal": false},
+  {"name": "ground", "needs": "any"},
+  {"name": "data", "gap": 0.1}
+]
+```
+
+| A stage's field | |
+|-|-|
+| `needs` | With `"all"`, the default, the stage is made when its last contact touches. With `"any"`, for pins that are wired together, it's made when its first does |
+| `gap` | The least lag that its contacts need, from 0, the default, to 1,000,000 mm |
+| `signal` | If `false`, its contacts aren't signal tips, so they may precede the shield and have no margins |
+
+A contact waits for every earlier stage, and a signal tip for the shield too. Its **lag** is its depth
+less the depth at which the last of those is made. It's **early** if its lag is less than its gap, and
+the design then fails. For examples/hotplug.json, the verdict is `FAIL, VCC is out of order`, and the
+report ends with each contact's worst lag in the whole cone:
+
+```text
+Samples out of order: 43
+
+Contact  Stage   Waits for  Worst lag       Gap   Lean   Toward  Result
+GND1     ground  Shield      1.500000  0.000000  0.000    0.000  ok
+VCC      power   GND2       -0.135184  0.000000  6.000   11.310  EARLY
+D+       data    VCC         0.196299  0.000000  6.000  200.323  ok
+GND2     ground  Shield      1.500000  0.000000  0.000    0.000  ok
+```
+
+Two more views, order-side.svg and order-end.svg, show the worst tilt of the contact that has the least
+lag beyond its gap. Those that are early there are red. In examples/earthed.json, which passes, an earth
+pin leads the shield.
 
 ## What's proved
 
@@ -86,32 +124,46 @@ Each proof is about runs that finish without a panic.
   of its earliest corner. The exception is a tie that rounding has parted by a nanometer, where the tip
   gets the shield's depth. Spotting a tie, and the geometry that gives a point its depth, are only
   tested.
-- Each contact's refined tilt comes from a search of that contact's margin, which starts at its worst
-  sample. The search itself is only tested.
-- A tilt fails exactly when some tip's depth is smaller than the shield's, and a design passes
-  exactly when none of its sampled or refined tilts fails. Once the views and the report are written,
-  the exit code is 0 for a pass and 1 for a fail.
-- The worst margin, overall and for each contact, is the smallest over the samples and the refined
-  tilts.
-- In the rows of the report's tables, a sample is marked FAIL exactly when it fails. Each contact has
+- Margins are found for the signal tips, and no others. Each one's refined tilt comes from a search of
+  its own margin, which starts at its worst sample. The search itself is only tested.
+- A tilt fails exactly when some signal tip's depth is smaller than the shield's.
+- With an order, each contact that waits for anything has a lag at each tilt. That's exactly how far it
+  is behind the last thing that it waits for. The exception is a tie with its gap that rounding has
+  parted by a nanometer, where it gets the gap. Spotting that tie is only tested.
+- A design passes exactly when none of its sampled or refined tilts fails, and no contact's worst lag is
+  less than its gap. The verdict begins with PASS or FAIL to match. Once the views and the report are
+  written, the exit code is 0 for a pass and 1 for a fail.
+- The worst margin, overall and for each contact, is the smallest over the samples and the tilts that
+  were refined for the margins.
+- A contact's worst lag is its own lag at a tilt in the cone, and it has no lower one at any sample or
+  any tilt that was refined for the lags. So no design passes with a contact early at one of those.
+  Choosing those refined tilts is only tested.
+- A sample is found to be out of order exactly when a contact is early there. The tightest contact has
+  the least worst lag minus gap, and is the first listed in a tie.
+- In the rows of the report's tables, a sample is marked FAIL exactly when it fails. Each signal tip has
   its own worst margin, and is marked FAIL exactly when it touches before the shield at a tilt that
-  was checked. The other numbers, the layout and the lines above the tables are only tested.
-- The views are made for the worst tilt. The rows of their key give each part its own depth, and a
-  contact's row and ring get the red pen exactly when it touches before the shield. Drawing them is
-  only tested.
-- No name adds a tag or an attribute to a view: the number of angle brackets and quotes depends only
-  on how many things are drawn. The proof stops before the library call that replaces the characters
-  that XML forbids, and what that call returns is saved unchanged. That call, and the escaping of
-  `&`, are only tested, with hostile names and a real XML parser.
+  was checked for margins. A row of lags has its contact's worst lag and gap, and is marked EARLY
+  exactly when the lag is less. "Waits for", the Order column, the other numbers, the layout and the
+  rest of the lines above the tables are only tested.
+- Two views are made for the worst margin's tilt, and with an order, two for the tightest contact's.
+  Each is handed the report's verdict. The rows of their key give each part its own depth. In the first
+  two, a contact's row and ring get the red pen exactly when it's a signal tip that touches before the
+  shield. In the others, it has its own stage and lag, and the red pen exactly when it's early.
+  Drawing them, and which file each goes in, are only tested.
+- No name, a stage's included, adds a tag or an attribute to a view: the number of angle brackets and
+  quotes depends only on how many things are drawn. The proof stops before the library call that
+  replaces the characters that XML forbids, and what that call returns is saved unchanged. That call,
+  and the escaping of `&`, are only tested, with hostile names and a real XML parser.
 
 ## What's only tested
 
 - The geometry, against a separate model in plain trigonometry, and that the largest lengths and
   slopes don't make it panic.
-- That refining finds the true worst tilt, against worked cases, a finer grid and the narrow valleys
-  of thin shields. So is the limit on how a margin can curve, which lets it rule out a part of the cone.
+- That refining finds the true worst tilt for a margin or a lag, against worked cases, a finer grid and
+  the narrow valleys of thin shields and `any` stages. So is the limit on how a margin can curve, which
+  lets it rule out a part of the cone.
 - Reading a design, the exit code that each kind of error gets, and the rest of the report and the
-  drawings.
+  drawings. That includes which of two equal lags is reported, and that leader lines clear other tags.
 
 ## What's checked as it runs
 
