@@ -46,25 +46,27 @@ test "it finds a low point inside the cone, where a slanted shield lands flat" {
 }
 
 // Returns the worst direction for a tip at the pivot, which follows each of these points.
-fn worst_direction(points: [Vec3<F64>], start: Tilt) -> Text {
+fn worst_direction(points: [Vec3<F64>], start: Tilt) -> F64 {
   face = flat_face(5.0)
   leads = points.map(point => Lead { name: "lead", probes: [touch.Probe { point, face }] })
   contact = Contact { name: "P", face, tip: vec3(0.0, 0.0, 0.0) }
-  worst_tilt(30.0, contact, leads, start).toward.to_fixed(3)
+  worst_tilt(30.0, contact, leads, start).toward
 }
 
 test "it finds the worst lead, wherever that's listed and whichever is last at the start" {
   var points: List<Vec3<F64>> = [vec3(-4.9, 0.0, 0.0), vec3(0.0, -1.0, -1.0)]
   points.insert(each(0..3), vec3(3.0, 4.0, 0.0))
-  expect worst_direction(points, Tilt { lean: each(0.0, 30.0), toward: 180.0 }) == "53.130"
+  expect worst_direction(points, Tilt { lean: each(0.0, 30.0), toward: 180.0 }).to_fixed(3)
+    == "53.130"
 }
 
 test "of two leads that mirror each other, the first gives the tilt" (x: u8, y: u8) {
   point = vec3(F64(x) + 1.0, F64(y) + 1.0, 0.3) / 7.0
   mirrored = vec3(-point.x, point.y, point.z)
   start = Tilt { lean: 30.0, toward: each(0.0, 180.0) }
-  expect worst_direction([point, mirrored], start) == worst_direction([point], start)
-  expect worst_direction([mirrored, point], start) == worst_direction([mirrored], start)
+  toward = point.y.atan2(point.x).to_degrees()
+  expect (worst_direction([point, mirrored], start) - toward).abs() < 0.0001
+  expect (worst_direction([mirrored, point], start) - (180.0 - toward)).abs() < 0.0001
 }
 
 test "slopes match the model's differences, even straight in" {
