@@ -60,8 +60,15 @@ pub data Design {
   order: List<Stage> = [],  // earliest first, and empty if the design has none
 } where contacts.size > 0
 
+// Every contact is a signal tip, unless its stage says otherwise.
+pub spec fn is_signal_tip(plug: Design, contact: Contact) -> Bool {
+  plug.order.get(contact.stage)?.is_signal else true
+}
+
 // Whether a contact has to touch after the shield.
 pub fn Design.is_signal(self, contact: Contact) -> Bool {
+  claim result == is_signal_tip(self, contact)
+
   @order.is_empty() or @order[contact.stage].is_signal
 }
 

@@ -23,7 +23,7 @@ pub fn Lag.is_early(self) -> Bool {
 
 // These state the rules for the claims, apart from the code. Their depths are in nanometers.
 spec fn waits(plug: Design, contact: Contact) -> Bool {
-  contact.stage > 0 or (plug.order.get(contact.stage)?.is_signal else true)
+  contact.stage > 0 or design.is_signal_tip(plug, contact)
 }
 
 spec fn has_touched(reading: Reading, contact: Int, depth: Int) -> Bool {

@@ -64,6 +64,17 @@ fn refine_contact(plug: Design, contact: Int, sampled: [Reading]) -> Reading {
 }
 
 fn search(plug: Design, contact: Int, start: Tilt) -> Tilt {
+  // It's this contact's margin over the shield that's searched, in the design's own cone.
+  claim identical(
+    result,
+    refine.worst_tilt(
+      plug.half_angle,
+      plug.contacts[contact],
+      [touch.shield_lead(plug.shield)],
+      start,
+    ),
+  )
+
   leads: List<Lead> = [touch.shield_lead(plug.shield)]
   refine.worst_tilt(plug.half_angle, plug.contacts[contact], leads, start)
 }

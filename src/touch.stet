@@ -24,6 +24,11 @@ pub data Probe { point: Vec3<F64>, face: Face }
 pub data Lead { name: Name, probes: List<Probe> } where probes.size > 0
 
 pub fn shield_lead(shield: Shield) -> Lead {
+  claim result.probes.size == shield.corners.size
+  claim every index, point in shield.corners {
+    identical(result.probes[index], Probe { point, face: shield.face })
+  }
+
   Lead {
     name: shield.name,
     probes: shield.corners.map(point => Probe { point, face: shield.face }),

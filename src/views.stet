@@ -262,13 +262,14 @@ fn margin_rows(plug: Design, reading: Reading) -> List<KeyRow> {
     row = result[1 + index]
     row.name == contact.name
       and row.depth == reading.tips[index].text()
-      and row.margin == (if plug.is_signal(contact) { reading.margin_of(index).text() } else { "" })
+      and row.margin
+        == (if design.is_signal_tip(plug, contact) { reading.margin_of(index).text() } else { "" })
       and row.tag == contact_tag(index)
   }
 
   // A contact is red exactly when it's a signal tip that touches before the shield.
   claim every index, contact in plug.contacts {
-    is_red = plug.is_signal(contact) and reading.tips[index] < reading.shield
+    is_red = design.is_signal_tip(plug, contact) and reading.tips[index] < reading.shield
     result[1 + index].pen == if is_red { Pen.early } else { Pen.safe }
   }
 
