@@ -1,11 +1,20 @@
 // The tilts that a guide allows, and the grid of them that's sampled. Angles are in degrees.
+import big
 
 // At 90 degrees the plug would go in sideways.
 pub type HalfAngle = F64 where 0.0 <= it < 90.0, "must be at least 0 and under 90 degrees"
 
 // Every sample is kept in memory, so the grid has a limit.
-pub type Rings = Int where 1 <= it <= 1000
+pub const max_rings = 1000
+pub type Rings = Int where 1 <= it <= max_rings
 pub type Steps = Int where 4 <= it <= 3600
+
+// The lean from one ring to the next.
+pub type Spacing = F64 where 0.0 < it < 90.0, "must be above 0 and under 90 degrees"
+
+// The lean of a ring that's short of the cone's edge, as a fraction of the half-angle. One that's
+// any nearer to 1 only misses the edge by the noise of floats, as three thirds of a degree do.
+type InnerFraction = F64 where 0.0 <= it < 0.9999999999999
 
 pub data Tilt {
   lean: F64,    // from the guide's axis
@@ -14,8 +23,10 @@ pub data Tilt {
 
 pub fn Tilt.is_inside(self, half_angle: F64) -> Bool { 0.0 <= @lean <= half_angle }
 
-// Ring 0 is the straight-in tilt alone. Rings 1 to `rings` have `steps` samples each.
-pub data Grid { half_angle: HalfAngle, rings: Rings, steps: Steps }
+// Ring 0 is the straight-in tilt alone. Rings 1 to `rings` have `steps` samples each. They're
+// spread evenly unless there's a spacing, and either way the last is at the cone's edge.
+pub data Grid { half_angle: HalfAngle, rings: Rings, steps: Steps, spacing: Spacing? = none }
+  where spacing is not some(degrees) or ring_count(half_angle, degrees) == rings
 
 pub data Sample { ring: Int, step: Int, tilt: Tilt }
 
@@ -80,6 +91,40 @@ fn Grid.lean_of(self, ring: Rings) -> F64 {
   claim 0.0 <= result <= @half_angle
   claim if ring == @rings { result == @half_angle }
 
+  if @spacing is some(spacing) {
+    fraction = inner_fraction(@half_angle, spacing, ring) else return @half_angle
+    return @half_angle * fraction
+  }
+
   // Dividing first makes the edge's fraction exactly 1, so rounding can't push it out of the cone.
   @half_angle * (F64(ring) / F64(@rings))
+}
+
+// Returns how many rings a spacing gives, or none if that's too many. The last is always at the
+// cone's edge, even if no multiple of the spacing is.
+pub fn ring_count(half_angle: HalfAngle, spacing: Spacing) -> Rings? {
+  for ring in 1..max_rings + 1 {
+    if inner_fraction(half_angle, spacing, ring) is none { return ring }
+  }
+
+  none
+}
+
+// Returns where `ring` times the spacing lies in the cone, or none if it reaches the edge.
+//
+// This divides the decimals that the user wrote, and rounds only once. So it gives the very same
+// float as any other grid that has a ring there, and a depth can't round another way.
+fn inner_fraction(half_angle: HalfAngle, spacing: Spacing, ring: Rings) -> InnerFraction? {
+  (lean_digits, lean_exponent) = spacing.decimal_digits() else panic("a spacing is finite")
+  (edge_digits, edge_exponent) = half_angle.decimal_digits() else panic("a half-angle is finite")
+  unit = min(lean_exponent, edge_exponent)
+  lean = scaled(lean_digits, lean_exponent - unit).mul_int(ring)
+  edge = scaled(edge_digits, edge_exponent - unit)
+
+  // There's no quotient if the cone has no angle, or next to none.
+  InnerFraction.of(try lean.divide_to_float(edge))
+}
+
+fn scaled(digits: Int, zeros: Size) -> big.Integer {
+  big.Integer.from_int(10).pow(zeros).mul_int(digits)
 }
