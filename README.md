@@ -33,8 +33,14 @@ The views are saved as views/side.svg and views/end.svg. examples/boxed.json is 
 |-|-|
 | `--out DIR` | The folder for the views |
 | `--rings N` | Rings of tilts, from 1 to 1000, and 12 by default |
+| `--spacing DEGREES` | In place of `--rings`, the lean from one ring to the next, above 0 and under 90 |
 | `--steps N` | Tilts around each ring, from 4 to 3600, and 72 by default |
 | `--samples` | Also lists every sampled tilt, marked `ok` or `FAIL`, and with an order, `ok` or `EARLY` |
+
+With `--spacing 0.5`, ring 1 leans by 0.5°, ring 2 by 1°, and so on, to match a test bench's steps.
+**The cone's edge is always sampled,** so if no multiple of the spacing lands on it, one more ring goes
+there: `--spacing 3` in a cone of 8° gives rings at 3°, 6° and 8°. A spacing is refused if it would give
+more than 1000 rings, counting that one.
 
 It exits with 0 if the design passes, 1 if it fails, 2 for bad input and 3 if output was lost. If
 the program that reads its report quits early, as `head` may, it ends quietly with 141.

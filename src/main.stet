@@ -6,7 +6,7 @@ import cli
 import io
 import system
 import ./check { Check }
-import ./cone { Rings, Steps }
+import ./cone { HalfAngle, Rings, Spacing, Steps }
 import ./design { Design }
 import ./report
 import ./sheet
@@ -16,12 +16,17 @@ import ./views { Subject }
 data Options {
   design: cli.File,   // the plug and its socket, in JSON
   out: cli.File?,     // the folder for the SVG views ("views" by default)
-  rings: Rings = 12,  // rings of tilts, from straight in out to the cone's edge
+  rings: Rings?,      // rings of tilts, from straight in out to the cone's edge (12 by default)
+  spacing: Spacing?,  // the lean from ring to ring, in place of --rings; the last is at the edge
   steps: Steps = 72,  // tilts around each ring
   samples: Bool,      // also list every sampled tilt
+} where rings is none or spacing is none, "--spacing can't be used with --rings"
+
+Options is cli.Cli {
+  design as "DESIGN", out as "--out DIR", spacing as "--spacing DEGREES"
 }
 
-Options is cli.Cli { design as "DESIGN", out as "--out DIR" }
+const default_rings = 12
 
 // The ways that a run can end without a verdict. Each holds the message for the user.
 type Failure = bad_input(Text) | write_failed(Text)
@@ -80,12 +85,20 @@ fn save_pair(plug: Design, subject: Subject, side: Path, end: Path) {
   io.save(end, views.end(plug, subject).svg())
 }
 
+fn rings_for(options: Options, half_angle: HalfAngle) -> Rings {
+  spacing = options.spacing else return (options.rings else default_rings)
+  cone.ring_count(half_angle, spacing) else fail Failure.bad_input(
+    "--spacing would give more than {cone.max_rings} rings in this cone"
+  )
+}
+
 // Returns whether the design passes.
 fn run(options: Options) -> Bool {
   // The verdict, the views and the report all come from one check of the design that was read.
   claim check.run.calls.size <= 1
-  claim before check.run(plug, rings, steps) {
-    rings == options.rings
+  claim before check.run(plug, rings, steps, spacing) {
+    identical(spacing, options.spacing)
+      and (spacing is not none or rings == (options.rings else 12))
       and steps == options.steps
       and last design.parse returned parsed
       and identical(plug, parsed)
@@ -107,7 +120,8 @@ fn run(options: Options) -> Bool {
     fail Failure.bad_input("{options.design.text()}: {e.message}")
   }
 
-  checked = check.run(plug, options.rings, options.steps)
+  rings = rings_for(options, plug.half_angle)
+  checked = check.run(plug, rings, options.steps, options.spacing)
   folder: Path = if options.out is some(out) { out.path() } else { "views" }
   save_views(checked, folder, options.design.path()) catch io.Error(e) {
     fail Failure.write_failed("the views weren't saved: {e}")
