@@ -762,3 +762,31 @@ test "the help describes --spacing" with scenarios {
     expect run_command("--help").stdout.contains("--spacing DEGREES")
   })
 }
+
+test "a depth that's between two nanometers rounds alike with --spacing and --rings"
+    with scenarios {
+  // At 30 degrees the margin is 2.0000005, so the last bit of the lean decides how it rounds. In
+  // this cone, --rings gives that lean as 30.000000000000004.
+  spacing = each("1", "0.4", "7.5", "30")
+  with_tool(() => {
+    write_file("lone.json", lone_contact(`"D+"`, 58).replace("[4, 0, 0]", "[4.000001, 0, 0]"))
+    expected = rows_at_30_degrees("--rings 58")
+    expect expected.size == 4 and rows_at_30_degrees("--spacing {spacing}") == expected
+  })
+}
+
+// Returns the rows of --samples for that ring, from the Toward column on.
+fn rows_at_30_degrees(options: Str) -> List<Text> {
+  printed = run_command("lone.json {options} --steps 4 --samples").stdout
+  printed.lines().filter_map(line => copy (try line.cut_text("  30.000  ").1))
+}
+
+test "a spacing that divides the cone gives the report and views of --rings" with scenarios {
+  (plug, spacing, rings) = each((hotplug_json, "0.6", 10), (earthed_json, "0.8", 5))
+  with_tool(() => {
+    write_file("plug.json", plug)
+    expect run_command("plug.json --spacing {spacing} --steps 6 --samples --out spaced")
+      == run_command("plug.json --rings {rings} --steps 6 --samples --out even")
+    for view in all_views { expect saved("spaced/{view}") == saved("even/{view}") }
+  })
+}

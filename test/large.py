@@ -38,6 +38,9 @@ def plug(half_angle, edge, tips):
 lone = plug(30, [[0, 0, 0]], [("A", [3, 4, 0])])
 assert check(lone, "--rings", "1000", "--steps", "3600") == (1, -2.5)
 
+# This spacing fits 999 times, so the ring at the edge is the thousandth.
+assert check(lone, "--spacing", "0.03002", "--steps", "3600") == (1, -2.5)
+
 # A tip that's on the shield's edge ties along a whole valley, which is the slowest kind to search.
 assert check(plug(89, [[-1e6, 3e5, 0], [1e6, -3e5, 0]], [("A", [0, 0, 0])])) == (0, 0.0)
 
