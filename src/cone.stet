@@ -103,6 +103,14 @@ fn Grid.lean_of(self, ring: Rings) -> F64 {
 // Returns how many rings a spacing gives, or none if that's too many. The last is always at the
 // cone's edge, even if no multiple of the spacing is.
 pub fn ring_count(half_angle: HalfAngle, spacing: Spacing) -> Rings? {
+  // The rings stop at the first that reaches the edge, so none is lost and the edge has just one.
+  claim if result is some(last) {
+    inner_fraction(half_angle, spacing, last) is none
+      and every ring in 1..last { inner_fraction(half_angle, spacing, ring) is not none }
+  }
+
+  claim if result is none { inner_fraction(half_angle, spacing, 1000) is not none }
+
   for ring in 1..max_rings + 1 {
     if inner_fraction(half_angle, spacing, ring) is none { return ring }
   }

@@ -99,6 +99,7 @@ fn run(options: Options) -> Bool {
   claim before check.run(plug, rings, steps, spacing) {
     identical(spacing, options.spacing)
       and (spacing is not none or rings == (options.rings else 12))
+      and (spacing is not some(degrees) or cone.ring_count(plug.half_angle, degrees) == rings)
       and steps == options.steps
       and last design.parse returned parsed
       and identical(plug, parsed)
