@@ -125,7 +125,9 @@ Each proof is about runs that finish without a panic.
 
 - Every sampled or refined tilt lies inside the cone.
 - The samples include the straight-in tilt and one full, evenly spaced ring at the cone's edge, and
-  no ring index and step appear twice.
+  no ring index and step appear twice. That holds with `--rings` or `--spacing`.
+- A spacing's rings stop at the first that's found to reach the edge, and it's only too fine if the
+  thousandth is found to fall short. Finding where each of its rings lies is only tested.
 - At each sampled or refined tilt, every tip gets its own depth at that tilt, and the shield gets that
   of its earliest corner. The exception is a tie that rounding has parted by a nanometer, where the tip
   gets the shield's depth. Spotting a tie, and the geometry that gives a point its depth, are only
@@ -168,6 +170,8 @@ Each proof is about runs that finish without a panic.
 - That refining finds the true worst tilt for a margin or a lag, against worked cases, a finer grid and
   the narrow valleys of thin shields and `any` stages. So is the limit on how a margin can curve, which
   lets it rule out a part of the cone.
+- That `--spacing` puts a ring at each of its multiples, against a model in whole numbers, and that a
+  tilt gets the same margin and marks as with `--rings`, to the last digit.
 - Reading a design, the exit code that each kind of error gets, and the rest of the report and the
   drawings. That includes which of two equal lags is reported, and that leader lines clear other tags.
 
