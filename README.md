@@ -121,47 +121,61 @@ pin leads the shield.
 
 ## What's proved
 
-Each proof is about runs that finish without a panic.
+Each proof is about runs that finish without a panic. The proofs start from a design that has been read,
+and take each point's depth as given. They end at the verdict's text, the tables' rows and the views'
+keys. Reading, the geometry, and putting those pieces into the printed report and the drawings are
+[only tested](#whats-only-tested).
+
+**Tilts**
 
 - Every sampled or refined tilt lies inside the cone.
 - The samples include the straight-in tilt and one full, evenly spaced ring at the cone's edge, and
   no ring index and step appear twice. That holds with `--rings` or `--spacing`.
-- A spacing's rings stop at the first that's found to reach the edge, and it's only too fine if the
-  thousandth is found to fall short. Finding where each of its rings lies is only tested.
-- At each sampled or refined tilt, every tip gets its own depth at that tilt, and the shield gets that
-  of its earliest corner. The exception is a tie that rounding has parted by a nanometer, where the tip
-  gets the shield's depth. Spotting a tie, and the geometry that gives a point its depth, are only
-  tested.
-- Margins are found for the signal tips, and no others. Each one's refined tilt comes from a search of
-  its own margin, which starts at its worst sample. The search itself is only tested.
+- With `--spacing`, the rings stop at the first one that reaches the edge. Working out how far each
+  ring leans, and so which one that is, is only tested. So are the inner rings' leans with `--rings`.
+
+**Margins**
+
+- At each sampled or refined tilt, every tip gets its own depth, and the shield gets that of its
+  earliest corner.
+- Margins are found for the signal tips, and no others. Each tip's margin is refined separately,
+  starting from its worst sample. That refining finds the worst tilt is only tested, for lags too.
 - A tilt fails exactly when some signal tip's depth is smaller than the shield's.
-- With an order, each contact that waits for anything has a lag at each tilt. That's exactly how far it
-  is behind the last thing that it waits for. The exception is a tie with its gap that rounding has
-  parted by a nanometer, where it gets the gap. Spotting that tie is only tested.
+- The worst margin, overall and for each contact, is the smallest over the samples and the tilts that
+  were refined for the margins.
+
+**Lags,** if the design has an order
+
+- At each tilt, every contact that waits for anything has a lag. It's exactly how far that contact is
+  behind the last thing that it waits for.
+- A contact's worst lag is its own lag at a tilt in the cone. It has no lower one at any sample, or at
+  any tilt that was refined for the lags. So no design passes with a contact early at one of those.
+- A sample is out of order exactly when a contact is early there.
+- The tightest contact is the one with the least worst lag minus gap, or the first listed in a tie.
+
+Depths and lags have one exception. If rounding leaves a tie a nanometer apart, the tip gets the
+shield's depth, or the lag gets its gap. Spotting such a tie is only tested.
+
+**The verdict and the tables**
+
 - A design passes exactly when none of its sampled or refined tilts fails, and no contact's worst lag is
   less than its gap. The verdict begins with PASS or FAIL to match. Once the views and the report are
   written, the exit code is 0 for a pass and 1 for a fail.
-- The worst margin, overall and for each contact, is the smallest over the samples and the tilts that
-  were refined for the margins.
-- A contact's worst lag is its own lag at a tilt in the cone, and it has no lower one at any sample or
-  any tilt that was refined for the lags. So no design passes with a contact early at one of those.
-  Choosing those refined tilts is only tested.
-- A sample is found to be out of order exactly when a contact is early there. The tightest contact has
-  the least worst lag minus gap, and is the first listed in a tie.
-- In the rows of the report's tables, a sample is marked FAIL exactly when it fails. Each signal tip has
-  its own worst margin, and is marked FAIL exactly when it touches before the shield at a tilt that
-  was checked for margins. A row of lags has its contact's worst lag and gap, and is marked EARLY
-  exactly when the lag is less. "Waits for", the Order column, the other numbers, the layout and the
-  rest of the lines above the tables are only tested.
-- Two views are made for the worst margin's tilt, and with an order, two for the tightest contact's.
-  Each is handed the report's verdict. The rows of their key give each part its own depth. In the first
-  two, a contact's row and ring get the red pen exactly when it's a signal tip that touches before the
-  shield. In the others, it has its own stage and lag, and the red pen exactly when it's early.
-  Drawing them, and which file each goes in, are only tested.
-- No name, a stage's included, adds a tag or an attribute to a view: the number of angle brackets and
-  quotes depends only on how many things are drawn. The proof stops before the library call that
-  replaces the characters that XML forbids, and what that call returns is saved unchanged. That call,
-  and the escaping of `&`, are only tested, with hostile names and a real XML parser.
+- A sample's row is marked FAIL exactly when that tilt fails.
+- A signal tip's row has its own worst margin. It's marked FAIL exactly when that tip touches before the
+  shield at a tilt that was checked for margins.
+- A row of lags has its contact's worst lag and gap, and is marked EARLY exactly when the lag is less.
+- The other columns and the lines above the tables, "Worst margin" included, are only tested.
+
+**The views**
+
+- Two views are made at the worst margin's tilt, and with an order, two more at the tightest contact's.
+  All are given the report's verdict, and their keys give each part its own depth.
+- In the first two, a contact is marked red exactly when it's a signal tip that touches before the
+  shield. In the others, it has its own stage and lag, and is marked red exactly when it's early.
+- No name, a stage's included, adds a tag or an attribute to a view. Escaping `&`, and the last step,
+  which replaces the characters that XML forbids, are only tested, with hostile names and a real XML
+  parser.
 
 ## What's only tested
 
@@ -173,7 +187,8 @@ Each proof is about runs that finish without a panic.
 - That `--spacing` puts a ring at each of its multiples, against a model in whole numbers, and that a
   tilt gets the same margin and marks as with `--rings`, to the last digit.
 - Reading a design, the exit code that each kind of error gets, and the rest of the report and the
-  drawings. That includes which of two equal lags is reported, and that leader lines clear other tags.
+  drawings. That includes which of two equal lags is reported, which file each view goes in, and that
+  leader lines clear other tags.
 
 ## What's checked as it runs
 
