@@ -35,3 +35,49 @@
    This is the open question in NOTES.md.
 5. **Nothing limits memory.** The largest grid with 50 tips took 1.7 GB and 12 s, as NOTES.md predicts.
    At that rate 500 tips would take about 15 GB, which wasn't tried.
+
+## 2027-01-07, a second look
+
+**One small bug was found.** It only affects a design that's less than a nanometer short.
+
+### Bug: the grid can decide whether an order passes
+```json
+{"half_angle": 3, "faces": [{"name": "f", "z": 2}],
+ "shield": {"face": "f", "edge": [[-5, 2, 0], [5, 2, 0], [5, -2, 0], [-5, -2, 0]]},
+ "order": [{"name": "power"}, {"name": "data", "gap": 0.90428}],
+ "contacts": [{"name": "V", "face": "f", "stage": "power", "tip": [0, 1, -1]},
+              {"name": "D", "face": "f", "stage": "data", "tip": [1.5, 0, -2]}]}
+```
+This gap is the worst lag that the report gives for D, so a user could get here by copying it.
+
+- **The right answer** is FAIL on every grid. Rule 8 in NOTES.md lets a design pass only if no contact is
+  early at any tilt in the cone, to the search's tolerance of 0.1 nm, "whatever the grid". D's true worst
+  lag is cos 3° - √3.25 sin 3°, or 0.90427955 mm, which is 0.45 nm short. D is early with rounded depths
+  too, since the program itself marks it EARLY at 3° toward 146.3°.
+- **The program** prints `PASS with no margin, D is just in order` and exits with 0 on the default grid.
+  With `--steps 3600` it prints `FAIL, D is out of order` and exits with 1.
+
+README.md lets a lag's last digit vary with the grid, but no page lets the verdict vary. Of 30 such
+designs with a copied gap, 11 passed though they were over 0.1 nm short, by up to 0.81 nm. Only this one
+changed its verdict on the four grids that were tried.
+
+A design without an order can change its verdict in the same way, though rule 6 allows for rounding there.
+Take a 5° cone, a one-point shield at `[0, 1, 0]` with its face at z = 2, and a tip at `[3, -1, 0]` with its
+face at z = 2.314244. It exits with 0 by default, and with 1 for `--steps 3600`.
+
+### What else was tried
+- 5,000 symmetric and round-numbered designs against a separate model. It checked the tables' values at
+  their printed tilts, "Waits for", the choice among equal tilts, and a separate search. In each view, it
+  checked the contacts' rings against the scale bar, and that leader lines clear other tags. All agreed.
+- Grids of up to 2,400 pins in `all` and `any` stages, which took at most 3.4 s, and round plugs and jacks.
+- Gaps on half a nanometer, JSON values of the wrong type, a byte order mark, CRLF and UTF-16. Names that
+  are wide, right-to-left or long. Three unusual designs' views, in a browser.
+- Options before the design, odd paths, a linked `--out` folder, a view that's a link or a folder, a save
+  that's cut short, and a closed standard output. Nothing was lost.
+
+### For the owner to decide
+The five points above still stand.
+
+6. **A long row of level pins in `any` stages is slow in a wide cone.** One row of 288 pins of one length,
+   0.85 mm apart and in three stages, took 2 s in a cone of 3°, 19 s at 30° and 49 s at 89°. No real guide
+   is likely to allow so wide a cone for so long a plug, so this isn't counted as a bug.
