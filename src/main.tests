@@ -790,3 +790,128 @@ test "a spacing that divides the cone gives the report and views of --rings" wit
     for view in all_views { expect saved("spaced/{view}") == saved("even/{view}") }
   })
 }
+
+// D's true worst lag is cos 3 - sqrt(3.25) sin 3, or 0.90427955 mm.
+fn copied_gap(gap: Str) -> Text {
+  """
+    \{
+      "half_angle": 3,
+      "faces": [\{"name": "f", "z": 2}],
+      "shield": \{"face": "f", "edge": [[-5, 2, 0], [5, 2, 0], [5, -2, 0], [-5, -2, 0]]},
+      "order": [\{"name": "power"}, \{"name": "data", "gap": {gap}}],
+      "contacts": [
+        \{"name": "V", "face": "f", "stage": "power", "tip": [0, 1, -1]},
+        \{"name": "D", "face": "f", "stage": "data", "tip": [1.5, 0, -2]}
+      ]
+    }
+    """
+}
+
+test "a lag that's half a nanometer short fails on the default grid" with scenarios {
+  stdout = """
+    Plug: FAIL, D is out of order
+
+    Cone          3° half-angle, in 12 rings of 72 steps
+    Samples       865, with 0 failing
+    Worst sample  1.000000 mm, for V at 0.000° toward 0.000°
+    Refined       1.000000 mm, for V at 0.000° toward 0.000°
+    Worst margin  1.000000 mm, for V at 0.000° toward 0.000°
+    Shield touches at a depth of 2.000000 mm at that tilt.
+
+                  Margin    Depth at   Margin at       Its own
+    Contact  straight in  worst tilt  worst tilt  worst margin   Lean  Toward  Result
+    V           1.000000    3.000000    1.000000      1.000000  0.000   0.000  ok
+    D           2.000000    4.000000    2.000000      2.000000  0.000   0.000  ok
+
+    Samples out of order: 0
+
+    Contact  Stage  Waits for  Worst lag       Gap   Lean   Toward  Result
+    V        power  Shield      1.000000  0.000000  0.000    0.000  ok
+    D        data   V           0.904279  0.904280  3.000  146.310  EARLY
+
+    """
+  expect_report(copied_gap("0.90428"), "", 1, stdout)
+}
+
+test "it fails on a fine grid too, at each sample that's short" with scenarios {
+  stdout = """
+    Plug: FAIL, D is out of order
+
+    Cone          3° half-angle, in 12 rings of 3600 steps
+    Samples       43201, with 0 failing
+    Worst sample  1.000000 mm, for V at 0.000° toward 0.000°
+    Refined       1.000000 mm, for V at 0.000° toward 0.000°
+    Worst margin  1.000000 mm, for V at 0.000° toward 0.000°
+    Shield touches at a depth of 2.000000 mm at that tilt.
+
+                  Margin    Depth at   Margin at       Its own
+    Contact  straight in  worst tilt  worst tilt  worst margin   Lean  Toward  Result
+    V           1.000000    3.000000    1.000000      1.000000  0.000   0.000  ok
+    D           2.000000    4.000000    2.000000      2.000000  0.000   0.000  ok
+
+    Samples out of order: 3
+
+    Contact  Stage  Waits for  Worst lag       Gap   Lean   Toward  Result
+    V        power  Shield      1.000000  0.000000  0.000    0.000  ok
+    D        data   V           0.904279  0.904280  3.000  146.200  EARLY
+
+    """
+  expect_report(copied_gap("0.90428"), "--steps 3600", 1, stdout)
+}
+
+test "a lag that's half a nanometer over its gap passes with no margin" with scenarios {
+  stdout = """
+    Plug: PASS with no margin, D is just in order
+
+    Cone          3° half-angle, in 12 rings of 3600 steps
+    Samples       43201, with 0 failing
+    Worst sample  1.000000 mm, for V at 0.000° toward 0.000°
+    Refined       1.000000 mm, for V at 0.000° toward 0.000°
+    Worst margin  1.000000 mm, for V at 0.000° toward 0.000°
+    Shield touches at a depth of 2.000000 mm at that tilt.
+
+                  Margin    Depth at   Margin at       Its own
+    Contact  straight in  worst tilt  worst tilt  worst margin   Lean  Toward  Result
+    V           1.000000    3.000000    1.000000      1.000000  0.000   0.000  ok
+    D           2.000000    4.000000    2.000000      2.000000  0.000   0.000  ok
+
+    Samples out of order: 0
+
+    Contact  Stage  Waits for  Worst lag       Gap   Lean   Toward  Result
+    V        power  Shield      1.000000  0.000000  0.000    0.000  ok
+    D        data   V           0.904279  0.904279  3.000  146.300  ok
+
+    """
+  expect_report(copied_gap("0.904279"), "--steps 3600", 0, stdout)
+}
+
+// The tip ties with the shield at its worst tilt if its face is at 2.31424450 mm.
+fn close_tip(z: Str) -> Text {
+  """
+    \{
+      "half_angle": 5,
+      "faces": [\{"name": "s", "z": 2}, \{"name": "f", "z": {z}}],
+      "shield": \{"face": "s", "edge": [[0, 1, 0]]},
+      "contacts": [\{"name": "T", "face": "f", "tip": [3, -1, 0]}]
+    }
+    """
+}
+
+test "a tip that's half a nanometer ahead of the shield fails on the default grid" with scenarios {
+  stdout = """
+    Plug: FAIL, T touches before Shield
+
+    Cone          5° half-angle, in 12 rings of 72 steps
+    Samples       865, with 0 failing
+    Worst sample  0.000082 mm, for T at 5.000° toward 145.000°
+    Refined       -0.000001 mm, for T at 5.000° toward 146.310°
+    Worst margin  -0.000001 mm, for T at 5.000° toward 146.310°
+    Shield touches at a depth of 2.048345 mm at that tilt.
+
+                  Margin    Depth at   Margin at       Its own
+    Contact  straight in  worst tilt  worst tilt  worst margin   Lean   Toward  Result
+    T           0.314244    2.048344   -0.000001     -0.000001  5.000  146.310  FAIL
+
+    """
+  expect_report(close_tip("2.314244"), "", 1, stdout)
+}
