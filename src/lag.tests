@@ -1,6 +1,6 @@
 import vectors { vec3 }
 import ./design { Needs, Stage }
-import ./plugs { SmallAngle, SmallOrderedPlug, flat_plug, model_depth, model_lag }
+import ./plugs { SmallAngle, SmallOrderedPlug, flat_plug, model_depth, model_lag, move_socket }
 
 const straight = Tilt { lean: 0.0, toward: 0.0 }
 
@@ -89,9 +89,37 @@ test "a lag that equals its gap has no slack, at any tilt and however its depths
   before = model_lag(plug, tilt, contact) else panic("it waits for something")
   plug.contacts[index].face.z += F64(nanometers) / 1e6 - before
   moved = plug.contacts[index]
-  shift = 2.0 + F64(each(0..20)) * 1e-7 - model_depth(tilt, moved.tip, moved.face)
-  plug.shield.face.z += shift
-  for edit other in plug.contacts { other.face.z += shift }
+  move_socket(edit plug, 2.0 + F64(each(0..20)) * 1e-7 - model_depth(tilt, moved.tip, moved.face))
 
   expect measure(plug, tilt)[0].slack() == 0
+}
+
+test "a contact is early exactly when it's over a picometer short, however its depths round" (
+  small: SmallOrderedPlug,
+  lean: SmallAngle,
+  toward: u8,
+  choice: u8,
+) {
+  var plug = small.design()
+  tilt = Tilt { lean: F64(lean), toward: F64(toward) * 1.41 }
+  at = Int(choice) % waiting(plug).size
+  index = waiting(plug)[at]
+  contact = copy plug.contacts[index]
+  gap = F64(plug.order[contact.stage].gap.units) / 1e6
+  shortfall = each(plugs.near_misses)
+  before = model_lag(plug, tilt, contact) else panic("it waits for something")
+  plug.contacts[index].face.z += gap - shortfall - before
+  move_socket(edit plug, F64(each(0..10)) * 1e-7)
+
+  found = measure(plug, tilt)[at]
+  expect found.is_early() == (shortfall > 1e-9) and found.slack().abs() <= touch.nanometer
+}
+
+test "a tip that's only just ahead of the shield changes no lag that isn't tied with its gap" {
+  order: List<Stage> = [
+    Stage { name: "data", gap: 0.5 },
+    Stage { name: "sense", is_signal: false, gap: each(0.5, 1.0) },
+  ]
+  expect described(staged_plug(order, [(0, 4.9999997), (1, 5.9999997)]))
+    == ["P1 0.000000 Shield", "P2 1.000000 P1"]
 }

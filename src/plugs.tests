@@ -155,3 +155,13 @@ pub fn model_lag(plug: Design, tilt: Tilt, contact: Contact) -> F64? {
 
   model_depth(tilt, contact.tip, contact.face) - (try waits.max())
 }
+
+// How far a part is ahead of where it would tie, in millimeters. All are under a nanometer, and
+// they lie on both sides of the picometer that's allowed.
+pub const near_misses = [-9e-7, -2e-9, 0.5e-9, 2e-9, 1e-7, 5e-7, 9e-7]
+
+// Moves all the faces together, which changes no margin or lag but for how its depths round.
+pub fn move_socket(edit plug: Design, shift: F64) {
+  plug.shield.face.z += shift
+  for edit contact in plug.contacts { contact.face.z += shift }
+}

@@ -1,4 +1,4 @@
-import ./design { Contact }
+import ./design { Contact, Stage }
 import ./plugs { SmallAngle, SmallPlug, flat_face, flat_plug, model_depth, model_shield_depth }
 
 const straight = Tilt { lean: 0.0, toward: 0.0 }
@@ -76,4 +76,29 @@ test "a tie has no margin, at any tilt and however its depth rounds" (
   plug.shield.face.z += depth - model_shield_depth(plug, tilt)
   plug.contacts[0].face.z += depth - model_depth(tilt, plug.contacts[0].tip, plug.contacts[0].face)
   expect measure(plug, tilt).margin_of(0) == 0
+}
+
+test "a signal tip fails exactly when it leads by over a picometer, however its depth rounds" (
+  small: SmallPlug,
+  lean: SmallAngle,
+  toward: u8,
+  is_signal: Bool,
+) {
+  var plug = Design { ..small.design(), order: [Stage { name: "only", is_signal }] }
+  tilt = Tilt { lean: F64(lean), toward: F64(toward) * 1.41 }
+  depth = 2.00000003 + F64(each(0..10)) * 1e-7
+  lead = each(plugs.near_misses)
+  plug.shield.face.z += depth - model_shield_depth(plug, tilt)
+  plug.contacts[0].face.z += depth
+    - lead
+    - model_depth(tilt, plug.contacts[0].tip, plug.contacts[0].face)
+
+  reading = measure(plug, tilt)
+  must_fail = is_signal and lead > 1e-9
+  expect is_near(reading.shield, depth)
+  if must_fail {
+    expect reading.margin_of(0) == -nanometer
+  } else {
+    expect is_near(reading.tips[0], depth - lead)
+  }
 }
