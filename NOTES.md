@@ -16,9 +16,10 @@
 6. No tilt in the cone has a margin that's lower than the reported one by more than rounding and the
    search's tolerance, whatever the grid.
 7. No name, a stage's included, can add markup to an SVG.
-8. A design with an order passes only if no contact is early at any tilt in the cone, to the search's
-   tolerance, whatever the grid.
-9. A lag that equals its gap passes, and rounding never decides that.
+8. A design passes only if no signal tip leads the shield and no contact is early at any tilt in the
+   cone, to the search's tolerance. Beyond that tolerance, the grid never decides whether it passes.
+9. A tip that ties with the shield passes, and so does a lag that equals its gap. Rounding never fails
+   either.
 10. A design without an order gets a report that says nothing of stages or lags.
 11. A sampled tilt gets the same margin and marks, whether `--rings` or `--spacing` placed it.
 12. Rounding never loses a ring that `--spacing` asks for.
@@ -50,13 +51,16 @@
   behind the last of those is less than its stage's gap.
 - A lag that's within a picometer of its gap is given as the gap, even where the two rounded depths
   are a nanometer more or less apart.
+- A signal tip that's given a nanometer less than the shield's depth changes no lag, its own included.
+  Only a lag that's itself short of its gap is lowered. A contact that isn't a signal tip keeps its depth.
+- Floats can't resolve a picometer in a huge plug, and rule 9 comes first. So a tie is as wide as their
+  error, if that's more. That's 2e-15 of each of the two points' distances from the pivot, times one
+  plus its face's slopes. It passes a picometer at about 250 m, or 0.2 m on the steepest face.
 - "Waits for" names what's made last at its row's tilt. Ties go to the shield, then the earliest
   stage, then the contact that's listed first.
 - The tightest contact has the least worst lag minus gap, and is the first listed in a tie. The verdict
   names it, unless a signal tip touches before the shield.
 - Each contact is refined separately, and the worst of those tilts is reported as the refined tilt.
-- The search's tolerance is 0.1 nm. It grows once a tip is about a meter from the shield, or nearer
-  on a very steep face, and is then about a ten-billionth of that distance times the slope.
 - Of tilts with equal margins, the innermost sample is reported, and then the one with the lowest
   step. A refined tilt has to be worse than every sample to be reported as the worst. The same goes for
   a contact's lags. These are also checked at the tilts that were refined for the margins, but the

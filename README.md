@@ -50,6 +50,10 @@ one, apart from rounding in the last digit. For example, examples/narrow.json fa
 a lean of only 0.954°, and `--rings 3 --steps 4` finds that, though all of its samples pass. That the
 search always ends and misses nothing is tested, and not proved.
 
+**The search's tolerance is 0.1 nm,** so a smaller shortfall may go unseen, and only then can the grid
+decide whether a design passes. The tolerance grows once a tip is about a meter from what it follows, or
+nearer on a very steep face, and is then about a ten-billionth of that distance times the slope.
+
 ## A design
 
 ```json
@@ -80,7 +84,9 @@ Lengths are in millimeters and angles in degrees. z runs along the guide's axis,
   a face slopes.
 - A part's **depth** is the z of the plug's origin when that part first touches its face. A contact's
   **margin** is its depth less the shield's, so a negative one fails. Depths are rounded to the
-  nanometer before they're compared, and two that are within a picometer always tie. A tie passes.
+  nanometer, but two that are within a picometer always tie, and a tie passes. A signal tip that leads
+  by more than that fails. If it would round to the shield's depth, it's given a nanometer less.
+  (In a plug that's hundreds of meters across, or on a very steep face, floats make a tie a little wider.)
 
 ## A mating order
 
@@ -101,9 +107,10 @@ A design may list its stages, earliest first. Every contact then names its `"sta
 | `signal` | If `false`, its contacts aren't signal tips, so they may precede the shield and have no margins |
 
 A contact waits for every earlier stage, and a signal tip for the shield too. Its **lag** is its depth
-less the depth at which the last of those is made. It's **early** if its lag is less than its gap, and
-the design then fails. For examples/hotplug.json, the verdict is `FAIL, VCC is out of order`, and the
-report ends with each contact's worst lag in the whole cone:
+less the depth at which the last of those is made. It's **early** if its lag is short of its gap by
+more than a picometer, and the design then fails. If that lag would round to the gap, it's given as a
+nanometer less. For examples/hotplug.json, the verdict is `FAIL, VCC is out of order`, and the report
+ends with each contact's worst lag in the whole cone:
 
 ```text
 Samples out of order: 43
@@ -153,8 +160,9 @@ keys. Reading, the geometry, and putting those pieces into the printed report an
 - A sample is out of order exactly when a contact is early there.
 - The tightest contact is the one with the least worst lag minus gap, or the first listed in a tie.
 
-Depths and lags have one exception. If rounding leaves a tie a nanometer apart, the tip gets the
-shield's depth, or the lag gets its gap. Spotting such a tie is only tested.
+Depths and lags have two exceptions. If rounding leaves a tie a nanometer apart, the tip gets the
+shield's depth, or the lag gets its gap. If it makes an early signal tip or an early lag look like a tie,
+that gets a nanometer less. Telling which are tied or early before rounding is only tested.
 
 **The verdict and the tables**
 
@@ -184,6 +192,8 @@ shield's depth, or the lag gets its gap. Spotting such a tie is only tested.
 - That refining finds the true worst tilt for a margin or a lag, against worked cases, a finer grid and
   the narrow valleys of thin shields and `any` stages. So is the limit on how a margin can curve, which
   lets it rule out a part of the cone.
+- That a shortfall of over a picometer fails at any tilt, that one beyond the search's tolerance fails on
+  every grid, and that a tie passes, against the model with no rounding.
 - That `--spacing` puts a ring at each of its multiples, against a model in whole numbers, and that a
   tilt gets the same margin and marks as with `--rings`, to the last digit.
 - Reading a design, the exit code that each kind of error gets, and the rest of the report and the

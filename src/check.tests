@@ -49,3 +49,18 @@ test "every grid passes a design that only ties, at its worst tilt" (
   (rings, steps) = each((1, 4), (2, 5), (3, 16))
   expect run(plug, rings, steps).passes()
 }
+
+test "a tie passes in a plug so huge that floats can't resolve a picometer" (
+  tenths: u16,
+  has_order: Bool,
+) {
+  // The tip is 0.3 mm further up a steep ramp than the shield, and its face is nearer to match.
+  x = each(1_000_000, 9_900_000) + Int(tenths)
+  var plug = flat_plug(0.0, [vec3(F64(x) / 10.0, 0.0, 0.0)], [vec3(F64(x + 3) / 10.0, 0.0, 0.0)])
+  plug.shield.face = design.Face { name: "shell", z: 2.0, slope_x: 777.7 }
+  plug.contacts[0].face = design.Face { name: "pad", z: -231.31, slope_x: 777.7 }
+  if has_order { plug.order = [Stage { name: "data" }] }
+
+  checked = run(plug, 1, 4)
+  expect checked.passes() and checked.worst.margin() == 0
+}

@@ -2,7 +2,7 @@
 import extra/space { Quat }
 import ./cone { Tilt }
 import ./design { Contact, Design, Gap, Millimeters, Name }
-import ./touch { Depth, Lead, Probe, Reading }
+import ./touch { Arrival, Depth, Lead, Probe, Reading, Timing }
 
 pub data Lag {
   contact: Int,  // its position in the design
@@ -79,12 +79,8 @@ pub fn waiting(plug: Design) -> List<Int> {
   positions
 }
 
-spec fn is_parted(plug: Design, reading: Reading, found: Lag) -> Bool {
-  is_behind_by(plug, reading, found.contact, found.gap.units - 1)
-    or is_behind_by(plug, reading, found.contact, found.gap.units + 1)
-}
-
-// Returns the lag of each contact that waits for anything, in the design's order.
+// Returns the lag of each contact that waits for anything, in the design's order. Rounding neither
+// hides a contact that's early, nor parts a tie.
 pub fn measure(plug: Design, tilt: Tilt) -> List<Lag> {
   require plug.order.size > 0
   claim result.size == waiting(plug).size
@@ -96,18 +92,42 @@ pub fn measure(plug: Design, tilt: Tilt) -> List<Lag> {
     found.gap == plug.order[plug.contacts[found.contact].stage].gap
   }
 
-  // Each lag is exact, unless it ties with its gap and is a nanometer from it.
-  claim every found in result {
-    depths = touch.measure(plug, tilt)
-    is_behind_by(plug, depths, found.contact, found.length.units)
-      or (found.length == found.gap
-        and is_parted(plug, depths, found)
-        and ties(plug, plug.contacts[found.contact], tilt))
+  // Each lag is exact, unless that would part a tie by a nanometer, or show an early one as a tie.
+  claim every at, found in result {
+    depths = touch.rounded(plug, tilt)
+    gap = found.gap.units
+    if is_behind_by(plug, depths, found.contact, gap) and timings(plug, tilt)[at] is :early {
+      found.length.units == gap - 1
+    } else if is_parted(plug, depths, found) and timings(plug, tilt)[at] is :tied {
+      found.length.units == gap
+    } else {
+      is_behind_by(plug, depths, found.contact, found.length.units)
+    }
   }
 
-  reading = touch.measure(plug, tilt)
+  reading = touch.rounded(plug, tilt)
   made = List.filled_by(plug.order.size, stage => made_at(plug, reading, stage))
-  waiting(plug).map(contact => lag_of(plug, reading, made, contact))
+  lags = waiting(plug).map(contact => lag_of(plug, reading, made, contact))
+  if lags.all(found => found.slack().abs() > touch.nanometer) { return lags }
+
+  unrounded = timings(plug, tilt)
+  List.filled_by(lags.size, at => Lag { ..lags[at], length: settled(lags[at], unrounded[at]) })
+}
+
+spec fn is_parted(plug: Design, reading: Reading, found: Lag) -> Bool {
+  is_behind_by(plug, reading, found.contact, found.gap.units - 1)
+    or is_behind_by(plug, reading, found.contact, found.gap.units + 1)
+}
+
+// Returns a lag's length, moved by a nanometer if rounding has misjudged it.
+fn settled(found: Lag, timing: Timing) -> Millimeters {
+  match timing {
+    :early if found.slack() == 0 => found.gap - touch.nanometer
+
+    // If a tie is halfway between two nanometers, its two depths can be rounded opposite ways.
+    :tied if found.slack().abs() == touch.nanometer => found.gap
+    else => found.length
+  }
 }
 
 // Returns the depth at which a stage is made.
@@ -152,33 +172,47 @@ fn lag_of(plug: Design, reading: Reading, made: [Depth], index: Int) -> Lag {
 
   claim result.contact == index and identical(result.tilt, reading.tilt)
   claim result.gap == plug.order[plug.contacts[index].stage].gap
-  claim is_behind_by(plug, reading, index, result.length.units)
-    or (result.length == result.gap
-      and is_parted(plug, reading, result)
-      and ties(plug, plug.contacts[index], reading.tilt))
+  claim every length: Int {
+    is_behind_by(plug, reading, index, length) == (length == result.length.units)
+  }
 
   contact = plug.contacts[index]
   stage = plug.order[contact.stage]
   var last = made[..contact.stage].max() else reading.shield
   if stage.is_signal { last = max(last, reading.shield) }
 
-  // If a tie is halfway between two nanometers, its two depths can be rounded opposite ways.
-  length = reading.tips[index] - last
-  is_tie = (length - stage.gap).abs() == touch.nanometer and ties(plug, contact, reading.tilt)
-  Lag {
-    contact: index,
-    tilt: reading.tilt,
-    length: if is_tie { stage.gap } else { length },
-    gap: stage.gap,
-  }
+  Lag { contact: index, tilt: reading.tilt, length: reading.tips[index] - last, gap: stage.gap }
 }
 
-// Whether a contact's lag equals its gap before rounding.
-fn ties(plug: Design, contact: Contact, tilt: Tilt) -> Bool {
+// Returns how each lag compares with its gap before rounding, in the order of `waiting`.
+fn timings(plug: Design, tilt: Tilt) -> List<Timing> {
+  claim result.size == waiting(plug).size
+
   turn = touch.rotation(touch.lean_vector(tilt))
-  gap = F64(plug.order[contact.stage].gap.units) / 1e6
-  length = touch.travel(turn, contact.tip, contact.face) - last_travel(turn, leads(plug, contact))
-  (length - gap).abs() < touch.noise
+  shield = touch.shield_arrival(turn, plug.shield)
+  made = List.filled_by(plug.order.size, stage => stage_arrival(plug, turn, stage))
+  waiting(plug).map(index => {
+    contact = plug.contacts[index]
+    stage = plug.order[contact.stage]
+    var last = made[..contact.stage].max_by(earlier => earlier.depth) else shield
+    if stage.is_signal and shield.depth > last.depth { last = shield }
+
+    touch.timing(turn, contact, last, F64(stage.gap.units) / 1e6)
+  })
+}
+
+// Returns the depth at which a stage is made, with no rounding.
+fn stage_arrival(plug: Design, turn: Quat<F64>, stage: Int) -> Arrival {
+  members = plug.contacts.filter_map(contact => {
+    if contact.stage == stage { touch.arrival(turn, contact.tip, contact.face) } else { none }
+  })
+
+  deciding = match plug.order[stage].needs {
+    :all => members.max_by(member => member.depth)
+    :any => members.min_by(member => member.depth)
+  }
+
+  deciding else panic("a stage has a contact")
 }
 
 // Returns all that a contact waits for: the shield, then the stages from the earliest. Each contact

@@ -61,7 +61,63 @@ pub fn depth_of(turn: Quat<F64>, point: Vec3<F64>, face: Face) -> Depth {
   design.to_nanometer(travel(turn, point, face))
 }
 
+// A depth with no rounding, and how far off the floats that it was worked out in may have left it.
+pub data Arrival { depth: F64, error: F64 }
+
+pub fn arrival(turn: Quat<F64>, point: Vec3<F64>, face: Face) -> Arrival {
+  reach = point.length() * (1.0 + face.slope_x.abs() + face.slope_y.abs())
+  error = F64.epsilon() * (2.0 * face.z.abs() + 8.0 * reach)
+  Arrival { depth: travel(turn, point, face), error }
+}
+
+pub fn shield_arrival(turn: Quat<F64>, shield: Shield) -> Arrival {
+  first = shield.corners.min_by(corner => travel(turn, corner, shield.face))
+    else panic("a shield has a corner")
+  arrival(turn, first, shield.face)
+}
+
+pub type Timing = early | tied | late
+
+// Returns how a contact does, before any rounding, if it has to touch `gap` after `lead`.
+pub fn timing(turn: Quat<F64>, contact: Contact, lead: Arrival, gap: F64 = 0.0) -> Timing {
+  tip = arrival(turn, contact.tip, contact.face)
+  excess = tip.depth - lead.depth - gap
+
+  // Floats can't resolve a picometer in a huge plug, and that mustn't fail a tie.
+  allowed = max(noise, tip.error + lead.error)
+  if excess < -allowed { :early } else if excess <= allowed { :tied } else { :late }
+}
+
+// Returns the depths that margins are judged by. Rounding never hides a signal tip that's early.
 pub fn measure(plug: Design, tilt: Tilt) -> Reading {
+  claim identical(result.tilt, tilt) and result.tips.size == plug.contacts.size
+  claim result.shield == rounded(plug, tilt).shield
+
+  // An early signal tip that rounds to the shield's depth gets a nanometer less. No other moves.
+  claim every index, contact in plug.contacts {
+    own = rounded(plug, tilt).tips[index]
+    turn = rotation(lean_vector(tilt))
+    is_hidden = own == result.shield
+      and design.is_signal_tip(plug, contact)
+      and timing(turn, contact, shield_arrival(turn, plug.shield)) is :early
+    result.tips[index] == if is_hidden { own - nanometer } else { own }
+  }
+
+  var reading = rounded(plug, tilt)
+  if not reading.tips.has(reading.shield) { return reading }
+
+  turn = rotation(lean_vector(tilt))
+  shield = shield_arrival(turn, plug.shield)
+  for index, contact in plug.contacts {
+    looks_tied = reading.tips[index] == reading.shield and plug.is_signal(contact)
+    if looks_tied and timing(turn, contact, shield) is :early { reading.tips[index] -= nanometer }
+  }
+
+  reading
+}
+
+// Returns each part's depth, rounded to the nanometer.
+pub fn rounded(plug: Design, tilt: Tilt) -> Reading {
   claim identical(result.tilt, tilt) and result.tips.size == plug.contacts.size
 
   // Each tip is measured against its own face, and the shield by its earliest corner.
@@ -103,9 +159,7 @@ fn tip_depth(turn: Quat<F64>, contact: Contact, shield: Shield, shield_depth: De
 }
 
 fn ties(turn: Quat<F64>, contact: Contact, shield: Shield) -> Bool {
-  earliest = shield.corners.map(corner => travel(turn, corner, shield.face)).min()
-    else panic("a shield has a corner")
-  (travel(turn, contact.tip, contact.face) - earliest).abs() < noise
+  timing(turn, contact, shield_arrival(turn, shield)) is :tied
 }
 
 // Returns how much deeper one contact touches than the shield. It's negative if the tip is first.
