@@ -915,3 +915,51 @@ test "a tip that's half a nanometer ahead of the shield fails on the default gri
     """
   expect_report(close_tip("2.314244"), "", 1, stdout)
 }
+
+test "a run without an order removes the last plug's views of one" with scenarios {
+  with_tool(() => {
+    write_file("hotplug.json", hotplug_json)
+    expect run_command("hotplug.json --rings 1 --steps 4").exit_code == 1
+    expect run_command("boxed.json --rings 1 --steps 4").exit_code == 0
+    expect read_file("views/order-side.svg") is none and read_file("views/order-end.svg") is none
+  })
+}
+
+test "a design that's named like an order's view is left, run after run" with scenarios {
+  stdout = """
+    Plug: PASS, Shield touches first
+
+    Cone          5° half-angle, in 12 rings of 72 steps
+    Samples       865, with 0 failing
+    Worst sample  0.000083 mm, for T at 5.000° toward 145.000°
+    Refined       0.000001 mm, for T at 5.000° toward 146.310°
+    Worst margin  0.000001 mm, for T at 5.000° toward 146.310°
+    Shield touches at a depth of 2.048345 mm at that tilt.
+
+                  Margin    Depth at   Margin at       Its own
+    Contact  straight in  worst tilt  worst tilt  worst margin   Lean   Toward  Result
+    T           0.314245    2.048346    0.000001      0.000001  5.000  146.310  ok
+
+    """
+  with_tool(() => {
+    write_file("views/order-end.svg", close_tip("2.314245"))
+    write_file("views/order-side.svg", "an old view")
+    for _ in 0..2 {
+      expect run_command("views/order-end.svg") == CommandResult { exit_code: 0, stdout }
+    }
+
+    expect saved("views/order-end.svg") == close_tip("2.314245")
+    expect read_file("views/order-side.svg") is none
+  })
+}
+
+test "an old view that can't be removed exits with 3, and gives no verdict" with scenarios {
+  view = each("order-side.svg", "order-end.svg")
+  with_tool(() => {
+    write_file("views/{view}/notes.txt", "mine")
+    blocked = run_command("boxed.json --rings 1 --steps 4")
+    expect blocked.exit_code == 3 and blocked.stdout == ""
+    expect blocked.stderr.starts_with("tiltcheck: the views weren't saved: ")
+    expect saved("views/{view}/notes.txt") == "mine"
+  })
+}
