@@ -963,3 +963,65 @@ test "an old view that can't be removed exits with 3, and gives no verdict" with
     expect saved("views/{view}/notes.txt") == "mine"
   })
 }
+
+table Input    | json: [u8]   | options: Str {
+  passing      | boxed_json   | "--rings 1"
+  failing      | notched_json | "--rings 1"
+  in_order     | earthed_json | "--rings 1"
+  out_of_order | hotplug_json | "--rings 1"
+  not_a_design | "[]"         | "--rings 1"
+  bad_spacing  | boxed_json   | "--spacing 0.0001"
+}
+
+// Where a design may be kept. All of these are in the views' folder.
+table Place  | file: Str {
+  beside     | "plug.json"
+  lookalike  | "order-side.svg.bak"
+  side       | "side.svg"
+  end        | "end.svg"
+  order_side | "order-side.svg"
+  order_end  | "order-end.svg"
+}
+
+type Runs = List<(Input, Place)> where it.size <= 5
+
+fn files_in(folder: Str) -> List<Text?> {
+  Place.all.map(place => read_file("{folder}/{place.file}"))
+}
+
+test "whatever ran before, a folder has just the last run's views, and loses nothing else" (
+  runs: Runs,
+) with scenarios {
+  with_tool(() => {
+    for place in Place.all { write_file("views/{place.file}", "from before") }
+    for number, (input, place) in runs {
+      command = "views/{place.file} {input.options} --steps 4"
+      write_file("views/{place.file}", input.json)
+      var expected = files_in("views")
+
+      // A run that's refused changes nothing. Any other leaves the views that a new folder gets.
+      fresh = run_command("{command} --out new{number}")
+      replaces_design = read_file("new{number}/{place.file}") is not none
+      if fresh.exit_code != 2 and not replaces_design {
+        for index, other in Place.all {
+          is_view = other != place and all_views.has(other.file)
+          if is_view { expected[index] = read_file("new{number}/{other.file}") }
+        }
+      }
+
+      expect run_command(command).exit_code == if replaces_design { 2 } else { fresh.exit_code }
+      expect files_in("views") == expected
+    }
+  })
+}
+
+test "two runs at once leave the views of just one" with scenarios {
+  (first, second) = each(("hotplug", "boxed"), ("boxed", "hotplug"))
+  with_tool(() => {
+    write_file("hotplug.json", hotplug_json)
+    scenarios.check_concurrent(
+      "{first}.json --rings 1 --steps 4",
+      "{second}.json --rings 1 --steps 4",
+    )
+  })
+}
