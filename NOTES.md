@@ -23,6 +23,8 @@
 10. A design without an order gets a report that says nothing of stages or lags.
 11. A sampled tilt gets the same margin and marks, whether `--rings` or `--spacing` placed it.
 12. Rounding never loses a ring that `--spacing` asks for.
+13. After a run that prints its report, every view in its folder is from that run.
+14. The design's own file is never changed or removed.
 
 ## Other rules
 - The owner has settled three limits: a tie passes, faces are whole planes, and the plug neither rolls
@@ -71,8 +73,10 @@
 - The views are saved whether the design passes or fails, and replace earlier ones, but never the
   design itself. If they can't be saved, no report is printed, and the folder may hold new views
   beside old ones. All of a run's views carry its report's verdict.
-- Only a design with an order saves order-side.svg and order-end.svg. One without leaves any earlier
-  ones as they are, with their old verdict.
+- Old views of an order are removed before the new views are saved. A link or an empty folder that has
+  one of their names is removed too, but never what a link leads to. A link that leads to the design,
+  and stays in the folder, counts as the design.
+- Runs that share a folder take turns to save, by a lock on it, unless its disk has no locks.
 - In a side view, each of the contacts' faces has its own mix of color and dashes, until they repeat
   after 40 faces. No leader line runs under another part's tag.
 - The views mark every corner of the shield that touches within a nanometer of the first. The length

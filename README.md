@@ -126,6 +126,10 @@ Two more views, order-side.svg and order-end.svg, show the worst tilt of the con
 lag beyond its gap. Those that are early there are red. In examples/earthed.json, which passes, an earth
 pin leads the shield.
 
+A run without an order removes those two files from its folder, so that no old verdict stays there. It
+removes nothing else, and never the design itself. If one can't be removed, it exits with 3 and prints no
+report. A run that's refused as bad input removes nothing.
+
 ## What's proved
 
 Each proof is about runs that finish without a panic. The proofs start from a design that has been read,
@@ -196,6 +200,8 @@ that gets a nanometer less. Telling which are tied or early before rounding is o
   every grid, and that a tie passes, against the model with no rounding.
 - That `--spacing` puts a ring at each of its multiples, against a model in whole numbers, and that a
   tilt gets the same margin and marks as with `--rings`, to the last digit.
+- That a folder ends up with just one run's views and loses no other file, after a series of runs or
+  two at once.
 - Reading a design, the exit code that each kind of error gets, and the rest of the report and the
   drawings. That includes which of two equal lags is reported, which file each view goes in, and that
   leader lines clear other tags.
@@ -203,4 +209,5 @@ that gets a nanometer less. Telling which are tied or early before rounding is o
 ## What's checked as it runs
 
 - The ranges of the input, as it's read.
-- That a view isn't the design's own file. It's proved that none is saved without that check.
+- That a view isn't the design's own file. It's proved that none is saved or removed without that check,
+  and that a run that's refused removes nothing.

@@ -33,11 +33,13 @@ type Failure = bad_input(Text) | write_failed(Text)
 
 // A sheet is saved just as it was laid out, and there's no other way to write a file.
 claim before io.save(_, contents) { last sheet.Sheet.svg returned svg and contents == svg.bytes }
-claim never uses files except [files.read, io.make_folders, io.save]
+claim never uses files except [files.read, io.make_folders, io.lock, io.save, io.remove]
 
 fn save_views(checked: Check, folder: Path, design_file: Path) {
-  // The design is never replaced.
+  // The design is never replaced or removed.
   claim before io.save(path, _) { io.is_same_file(path, design_file) returned false }
+  claim before io.remove(path, _) { is_design(path, design_file) returned false }
+  claim if checked.lags is not none { io.remove never called }
 
   // The margins get both views, and so do the lags if there's an order.
   claim before save_pair(plug, subject, _, _) {
@@ -60,8 +62,17 @@ fn save_views(checked: Check, folder: Path, design_file: Path) {
   lags = views.lags(checked)
 
   io.make_folders(folder)
+
+  // Runs take turns, so that their views can't mix. A disk that has no locks still gets its views.
+  _turn: io.Lock? = io.lock(folder) catch io.Error { reason: :unsupported, .. } { none }
+
   spare_design(side, end, design_file)
-  if lags is not none { spare_design(order_side, order_end, design_file) }
+  if lags is none {
+    if not is_design(order_side, design_file) { io.remove(order_side) }
+    if not is_design(order_end, design_file) { io.remove(order_end) }
+  } else {
+    spare_design(order_side, order_end, design_file)
+  }
 
   save_pair(checked.plug, margins, side, end)
   if lags is some(subject) { save_pair(checked.plug, subject, order_side, order_end) }
@@ -71,6 +82,15 @@ fn spare_design(side: Path, end: Path, design_file: Path) {
   if io.is_same_file(side, design_file) or io.is_same_file(end, design_file) {
     fail Failure.bad_input("a view would overwrite the design, so choose another --out")
   }
+}
+
+// A link that loops or leaves the folder can't be followed, so the design wasn't read through it.
+fn is_design(view: Path, design_file: Path) -> Bool {
+  claim if succeeds and not result {
+    io.is_same_file(view, design_file) returned false or io.is_same_file(view, design_file) failed _
+  }
+
+  io.is_same_file(view, design_file) catch io.Error { reason: :denied | :invalid, .. } { false }
 }
 
 fn save_pair(plug: Design, subject: Subject, side: Path, end: Path) {
@@ -113,8 +133,12 @@ fn run(options: Options) -> Bool {
     last check.run returned checked and result == checked.passes()
   }
 
-  // The file that every save is checked against is the one that the user named.
+  // The file that every save and removal is checked against is the one that the user named.
   claim before io.save(path, _) { io.is_same_file(path, options.design.path()) returned false }
+  claim before io.remove(path, _) { is_design(path, options.design.path()) returned false }
+
+  // A run that's refused removes nothing.
+  claim if fails Failure.bad_input(_) { io.remove never called }
 
   source = io.read(options.design.path()) catch e { fail Failure.bad_input("{e}") }
   plug = design.parse(source) catch e {

@@ -1025,3 +1025,20 @@ test "two runs at once leave the views of just one" with scenarios {
     )
   })
 }
+
+test "old views are removed however the folder is spelled" with scenarios {
+  folder = each("a/", "a/.", "./a", "a/../a")
+  with_tool(() => {
+    write_file("a/order-end.svg", "an old view")
+    expect run_command("boxed.json --rings 1 --steps 4 --out {folder}").exit_code == 0
+    expect read_file("a/order-end.svg") is none and saved("a/end.svg").contains("PASS")
+  })
+}
+
+test "a disk that has no locks still gets its views" with scenarios {
+  with_tool(() => {
+    scenarios.main_host().edit_disk(disk => { disk.has_flock = false })
+    expect run_command("boxed.json --rings 1 --steps 4").exit_code == 0
+    expect saved("views/side.svg").contains("PASS")
+  })
+}

@@ -29,6 +29,20 @@ expect_text out 'FAIL, CLK touches before Shield'
 expect_text views/side.svg 'Side view at 8.000° toward 229.236°'
 expect_text views/end.svg 'End view at 8.000° toward 229.236°'
 
+# A link that has an old view's name is removed, wherever it leads, but never what it leads to.
+ln -s ../notched.json views/order-side.svg
+ln -s order-end.svg views/order-end.svg
+expect_exit 0 "$PROGRAM" boxed.json
+[ ! -L views/order-side.svg ]
+[ ! -L views/order-end.svg ]
+cmp notched.json "$examples/notched.json"
+
+# The design is left even if it's named through such a link.
+cp boxed.json views/real.json
+ln -s real.json views/order-end.svg
+expect_exit 0 "$PROGRAM" views/order-end.svg
+cmp views/order-end.svg boxed.json
+
 # A passing design mustn't exit with 0 if its report was lost.
 if [ -c /dev/full ]; then
   expect_exit 3 sh -c '"$PROGRAM" boxed.json > /dev/full'
