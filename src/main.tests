@@ -1,5 +1,6 @@
 // These tests run the real main on a simulated machine.
 import server/scenarios { CommandResult, read_file, run_command, start_command, write_file }
+import ./plugs
 
 const boxed_json: [u8] = embed "../examples/boxed.json"
 const notched_json: [u8] = embed "../examples/notched.json"
@@ -1040,5 +1041,32 @@ test "a disk that has no locks still gets its views" with scenarios {
     scenarios.main_host().edit_disk(disk => { disk.has_flock = false })
     expect run_command("boxed.json --rings 1 --steps 4").exit_code == 0
     expect saved("views/side.svg").contains("PASS")
+  })
+}
+
+// A1 fails, and from the side it's just behind B1. No part mates with the face that slopes.
+const two_rows_json = """
+  \{
+    "name": "Two rows",
+    "half_angle": 0,
+    "faces": [
+      \{"name": "shell", "z": 2},
+      \{"name": "top", "z": 1.2},
+      \{"name": "bottom", "z": 2},
+      \{"name": "spare", "z": 3, "slope_x": 0.5}
+    ],
+    "shield": \{"face": "shell", "edge": [[-4, 2, 0], [4, 2, 0], [4, -2, 0], [-4, -2, 0]]},
+    "contacts": [
+      \{"name": "A1", "face": "top", "tip": [1, 0.5, -0.5]},
+      \{"name": "B1", "face": "bottom", "tip": [1, -0.5, -0.5]}
+    ]
+  }
+  """
+
+test "a failing pin is drawn over the safe one in the other row" with scenarios {
+  with_tool(() => {
+    write_file("plug.json", two_rows_json)
+    expect run_command("plug.json --rings 1 --steps 4").exit_code == 1
+    expect plugs.painted(saved("views/side.svg")).last_items(2) == ["red pin", "red ring"]
   })
 }

@@ -165,3 +165,14 @@ pub fn move_socket(edit plug: Design, shift: F64) {
   plug.shield.face.z += shift
   for edit contact in plug.contacts { contact.face.z += shift }
 }
+
+// Returns the pins and rings of a view, from the bottom layer to the top, as in "red pin".
+pub fn painted(svg: Str) -> List<Text> {
+  svg.lines().filter_map(element => {
+    is_red = element.contains(`stroke="#c62828"`)
+    is_ring = element.contains(`class="touch"`)
+    if not (is_red or is_ring or element.contains(`stroke="#1b7f4b"`)) { return none }
+
+    "{if is_red { "red" } else { "other" }} {if is_ring { "ring" } else { "pin" }}"
+  })
+}
