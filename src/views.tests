@@ -160,3 +160,19 @@ test "any design can be drawn, with every part marked" (
     expect not svg.contains("NaN") and not svg.contains("Infinity")
   }
 }
+
+test "in any view, every red pin and ring is painted after all the others" (
+  small: plugs.SmallOrderedPlug,
+) {
+  plug = small.design()
+  checked = check.run(plug, 1, 4)
+  for subject in [margins(checked), lags(checked) else panic("it has an order")] {
+    reds = subject.parts.count(row => row.pen is :early)
+    for drawn in [side(plug, subject), end(plug, subject)] {
+      layers = plugs.painted(drawn.svg())
+      expect layers.count(layer => layer.ends_with("pin")) == plug.contacts.size
+      expect layers.count(layer => layer.starts_with("red")) == 2 * reds
+      expect layers.last_items(2 * reds).all(layer => layer.starts_with("red"))
+    }
+  }
+}
