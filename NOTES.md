@@ -79,6 +79,7 @@
 - Runs that share a folder take turns to save, by a lock on it, unless its disk has no locks.
 - In a side view, each of the contacts' faces has its own mix of color and dashes, until they repeat
   after 40 faces. No leader line runs under another part's tag.
+- In every view, red pins and rings are painted over all the others, even ones that are nearer.
 - The views mark every corner of the shield that touches within a nanometer of the first. The length
   of the plug's body in them is made up, since a design doesn't give one.
 - Control characters in a name are shown as U+FFFD in the report, as are those that XML forbids in

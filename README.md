@@ -203,8 +203,8 @@ that gets a nanometer less. Telling which are tied or early before rounding is o
 - That a folder ends up with just one run's views and loses no other file, after a series of runs or
   two at once.
 - Reading a design, the exit code that each kind of error gets, and the rest of the report and the
-  drawings. That includes which of two equal lags is reported, which file each view goes in, and that
-  leader lines clear other tags.
+  drawings. That includes which of two equal lags is reported, which file each view goes in, that
+  leader lines clear other tags, and that no other pin or ring covers a red one.
 
 ## What's checked as it runs
 

@@ -184,22 +184,47 @@ fn note_line(note: Str, y: F64) -> Html {
 fn Sheet.drawing(self, plot: Plot) -> Html {
   claim delimiters.count(result) == @drawing_delimiters()
 
+  red_strokes = @strokes.filter(stroke => stroke.pen is :early)
+  other_strokes = @strokes.filter(stroke => stroke.pen is not :early)
+  red_markers = @markers.filter(marker => marker.pen is :early)
+  other_markers = @markers.filter(marker => marker.pen is not :early)
+  prove red_strokes.size + other_strokes.size == @strokes.size
+  prove red_markers.size + other_markers.size == @markers.size
+
+  above = @markers.filter(marker => marker.at.y > @tags_above)
+  below = @markers.filter(marker => not marker.at.y > @tags_above)
+  prove tag_delimiters(above) + tag_delimiters(below) == tag_delimiters(@markers)
+
+  var html = lines(plot, other_strokes)
+  html.add(tags(plot, above, plot.top - 30.0))
+  html.add(tags(plot, below, plot.top + plot.size.y + @fan_room() + 30.0))
+  html.add(rings(plot, other_markers))
+
+  // What's red is painted last, so that nothing can hide it.
+  html.add(lines(plot, red_strokes))
+  html.add(rings(plot, red_markers))
+  html
+}
+
+fn lines(plot: Plot, strokes: [Stroke]) -> Html {
+  claim delimiters.count(result) == strokes.size * Template.line.delimiters()
+
   var html: Html = ""
-  for index, stroke in @strokes {
+  for index, stroke in strokes {
     invariant delimiters.count(html) == index * Template.line.delimiters()
 
     html.add(line(stroke.points.map(point => plot.place(point)), stroke.pen))
   }
 
-  above = @markers.filter(marker => marker.at.y > @tags_above)
-  below = @markers.filter(marker => not marker.at.y > @tags_above)
-  prove tag_delimiters(above) + tag_delimiters(below) == tag_delimiters(@markers)
-  html.add(tags(plot, above, plot.top - 30.0))
-  html.add(tags(plot, below, plot.top + plot.size.y + @fan_room() + 30.0))
+  html
+}
 
-  spec before_rings = delimiters.count(html)
-  for index, marker in @markers {
-    invariant delimiters.count(html) == before_rings + index * Template.ring.delimiters()
+fn rings(plot: Plot, markers: [Marker]) -> Html {
+  claim delimiters.count(result) == markers.size * Template.ring.delimiters()
+
+  var html: Html = ""
+  for index, marker in markers {
+    invariant delimiters.count(html) == index * Template.ring.delimiters()
 
     html.add(ring(plot.place(marker.at), marker.pen))
   }
