@@ -1070,3 +1070,46 @@ test "a failing pin is drawn over the safe one in the other row" with scenarios 
     expect plugs.painted(saved("views/side.svg")).last_items(2) == ["red pin", "red ring"]
   })
 }
+
+test "a pass on a sloped face says that roll and slide aren't checked" with scenarios {
+  stdout = """
+    Boxed 4-pin plug: PASS, Shield touches first
+
+    Cone          5° half-angle, in 12 rings of 72 steps
+    Samples       865, with 0 failing
+    Worst sample  0.020000 mm, for VBUS at 0.000° toward 0.000°
+    Refined       0.020000 mm, for VBUS at 0.000° toward 0.000°
+    Worst margin  0.020000 mm, for VBUS at 0.000° toward 0.000°
+    Shield touches at a depth of 2.000000 mm at that tilt.
+    A face slopes, so a roll or a sideways slide could cost margin. Neither is checked.
+
+                  Margin    Depth at   Margin at       Its own
+    Contact  straight in  worst tilt  worst tilt  worst margin   Lean  Toward  Result
+    VBUS        0.020000    2.020000    0.020000      0.020000  0.000   0.000  ok
+    D-          1.020000    3.020000    1.020000      1.020000  0.000   0.000  ok
+    D+          1.020000    3.020000    1.020000      1.020000  0.000   0.000  ok
+    GND         0.020000    2.020000    0.020000      0.020000  0.000   0.000  ok
+
+    """
+  expect_report(boxed_json.utf8_lossy().replace(`"z": 2.4`, `"z": 1.19`), "", 0, stdout)
+}
+
+test "a sloped face that no part uses gets no warning" with scenarios {
+  stdout = """
+    Two rows: FAIL, A1 touches before Shield
+
+    Cone          0° half-angle, in 12 rings of 72 steps
+    Samples       865, with 865 failing
+    Worst sample  -0.300000 mm, for A1 at 0.000° toward 0.000°
+    Refined       -0.300000 mm, for A1 at 0.000° toward 0.000°
+    Worst margin  -0.300000 mm, for A1 at 0.000° toward 0.000°
+    Shield touches at a depth of 2.000000 mm at that tilt.
+
+                  Margin    Depth at   Margin at       Its own
+    Contact  straight in  worst tilt  worst tilt  worst margin   Lean  Toward  Result
+    A1         -0.300000    1.700000   -0.300000     -0.300000  0.000   0.000  FAIL
+    B1          0.500000    2.500000    0.500000      0.500000  0.000   0.000  ok
+
+    """
+  expect_report(two_rows_json, "", 1, stdout)
+}
