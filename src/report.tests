@@ -105,3 +105,23 @@ test "with an order, a tie with the shield is just in order, and an early tip ke
   printed = summary(check.run(plug, 1, 4))
   expect printed.starts_with(heading) and printed.ends_with(result)
 }
+
+test "the report warns exactly when a slide would change some part's depth" (
+  small: plugs.SmallOrderedPlug,
+  choice: u8,
+) {
+  // At most one part's face slopes, and any part may be the one.
+  var plug = small.design()
+  (slope_x, slope_y) = each((0.0, 0.0), (-0.0, -0.0), (0.2, 0.0), (0.0, -1e-9), (0.5, -0.5))
+  var faces = List.filled(1 + plug.contacts.size, plugs.flat_face(5.0))
+  faces[Int(choice) % faces.size] = design.Face { name: "ramp", z: 5.0, slope_x, slope_y }
+  plug.shield.face = faces[0]
+  for index, edit contact in plug.contacts { contact.face = faces[1 + index] }
+
+  straight = Tilt { lean: 0.0, toward: 0.0 }
+  slide_matters = faces.any(face => plugs.model_depth(straight, vec3(1.0, 2.0, 0.0), face) != 5.0)
+  warning = "A face slopes, so a roll or a sideways slide could cost margin. Neither is checked."
+  printed = summary(check.run(plug, 1, 4))
+  expect printed.lines()[7].starts_with("Shield touches at a depth")
+  expect printed.lines()[8] == if slide_matters { warning } else { "" }
+}
