@@ -81,7 +81,7 @@ Lengths are in millimeters and angles in degrees. z runs along the guide's axis,
   `"open": true`. Give a round shield as a polygon. The shield can have a `"name"` too.
 - A tilt **leans** by an angle from the axis, with the plug's nose **toward** a direction that's
   measured from +x round to +y. The plug doesn't roll or slide sideways, so allow for that yourself if
-  a face slopes.
+  a face slopes. The report reminds you, pass or fail, if any part mates with such a face.
 - A part's **depth** is the z of the plug's origin when that part first touches its face. A contact's
   **margin** is its depth less the shield's, so a negative one fails. Depths are rounded to the
   nanometer, but two that are within a picometer always tie, and a tie passes. A signal tip that leads

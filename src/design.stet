@@ -80,6 +80,13 @@ pub fn Design.signals(self) -> Design {
   Design { ..self, contacts: @contacts.filter(contact => @is_signal(contact)), order: [] }
 }
 
+// Whether any part mates with a face that slopes.
+pub fn Design.has_sloped_face(self) -> Bool {
+  @shield.face.slopes() or @contacts.any(contact => contact.face.slopes())
+}
+
+fn Face.slopes(self) -> Bool { @slope_x != 0.0 or @slope_y != 0.0 }
+
 type Point = [Length; 3]
 type Edge = List<Point> where it.size > 0, "needs at least one point"
 type ContactEntries = List<ContactEntry> where it.size > 0, "needs at least one contact"

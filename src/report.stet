@@ -16,7 +16,7 @@ pub fn summary(checked: Check) -> Text {
   grid = swept.grid
   worst = checked.worst
   failing = swept.sampled.count(reading => reading.is_failing())
-  lines: List<Text> = [
+  var lines: List<Text> = [
     "{plug.name}: {verdict(checked)}",
     "",
     "Cone          {grid.half_angle}° half-angle, in {grid.rings.with_noun("ring", "rings")} of {grid.steps} steps",
@@ -26,6 +26,11 @@ pub fn summary(checked: Check) -> Text {
     "Worst margin  {finding(plug, worst)}",
     "{plug.shield.name} touches at a depth of {worst.shield.text()} mm at that tilt.",
   ]
+  if checked.plug.has_sloped_face() {
+    lines.push(
+      "A face slopes, so a roll or a sideways slide could cost margin. Neither is checked."
+    )
+  }
 
   // A name could otherwise forge a line, or send commands to the terminal.
   heading = lines.map(line => printf.replace_control_chars(line)).join("\n")
