@@ -43,6 +43,18 @@ ln -s real.json views/order-end.svg
 expect_exit 0 "$PROGRAM" views/order-end.svg
 cmp views/order-end.svg boxed.json
 
+# A link in the views' folder can't lead out of it, and the message ends with what to do instead.
+expect_link_refused() {
+  expect_exit 2 "$PROGRAM" "$@"
+  [ ! -s out ]
+  tail -n 1 err > last
+  expect_text last "name the design's real file or choose another --out"
+}
+
+mkdir linked
+ln -s ../boxed.json linked/l.json
+(cd linked && expect_link_refused l.json --out .)
+
 # A passing design mustn't exit with 0 if its report was lost.
 if [ -c /dev/full ]; then
   expect_exit 3 sh -c '"$PROGRAM" boxed.json > /dev/full'
