@@ -1,4 +1,5 @@
 // These tests run the real main on a simulated machine.
+import file_details
 import server/scenarios { CommandResult, read_file, run_command, start_command, write_file }
 import ./plugs
 
@@ -1112,4 +1113,12 @@ test "a sloped face that no part uses gets no warning" with scenarios {
 
     """
   expect_report(two_rows_json, "", 1, stdout)
+}
+
+test "a design that the user may not read gets no advice about links" with scenarios {
+  with_tool(() => {
+    file_details.chmod("boxed.json", 0)
+    stderr = "tiltcheck: \"boxed.json\": access is denied\n"
+    expect run_command("boxed.json") == CommandResult { exit_code: 2, stderr }
+  })
 }

@@ -55,6 +55,22 @@ mkdir linked
 ln -s ../boxed.json linked/l.json
 (cd linked && expect_link_refused l.json --out .)
 
+# That goes for every way through such a link, and either piece of advice then works.
+ln -s "$PWD/boxed.json" linked/absolute.json
+ln -s .. linked/up
+ln -s l.json linked/twice.json
+ln -s linked/l.json into.json
+for design in linked/l.json linked/absolute.json linked/up/boxed.json linked/twice.json into.json; do
+  expect_link_refused "$design" --out linked
+  expect_exit 0 "$PROGRAM" "$design" --out other
+done
+expect_exit 0 "$PROGRAM" boxed.json --out linked
+
+# The default folder is off limits in that way even if the views go elsewhere.
+ln -s ../boxed.json views/l.json
+expect_link_refused views/l.json
+expect_link_refused views/l.json --out other
+
 # A passing design mustn't exit with 0 if its report was lost.
 if [ -c /dev/full ]; then
   expect_exit 3 sh -c '"$PROGRAM" boxed.json > /dev/full'
