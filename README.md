@@ -45,6 +45,10 @@ more than 1000 rings, counting that one.
 It exits with 0 if the design passes, 1 if it fails, 2 for bad input and 3 if output was lost. If
 the program that reads its report quits early, as `head` may, it ends quietly with 141.
 
+**A design can't be read through a link that's in the views' folder and leads out of it.** That's bad
+input, so name the design's real file or choose another `--out`. A link that leads out of ./views is
+refused whatever `--out` is. Ignore the line about package.stet that comes before the tool's own message.
+
 **Refining searches the whole cone,** so a coarse grid finds the same worst margin or lag as a fine
 one, apart from rounding in the last digit. For example, examples/narrow.json fails by 0.003541 mm at
 a lean of only 0.954°, and `--rings 3 --steps 4` finds that, though all of its samples pass. That the

@@ -105,6 +105,24 @@ fn save_pair(plug: Design, subject: Subject, side: Path, end: Path) {
   io.save(end, views.end(plug, subject).svg())
 }
 
+const link_advice = "If it's behind a link that leaves the views' folder, name the design's real file or choose another --out"
+
+fn read_design(file: Path) -> List<u8> {
+  io.read(file) catch e {
+    // The limits refuse such a link. Unlike a file's mode, they also deny a look at the file.
+    if e.reason is :denied and is_out_of_reach(file) {
+      fail Failure.bad_input("{e}. {link_advice}")
+    }
+
+    fail Failure.bad_input("{e}")
+  }
+}
+
+fn is_out_of_reach(file: Path) -> Bool {
+  _ = io.stat(file) catch e { return e.reason is :denied }
+  false
+}
+
 fn rings_for(options: Options, half_angle: HalfAngle) -> Rings {
   spacing = options.spacing else return (options.rings else default_rings)
   cone.ring_count(half_angle, spacing) else fail Failure.bad_input(
@@ -140,7 +158,7 @@ fn run(options: Options) -> Bool {
   // A run that's refused removes nothing.
   claim if fails Failure.bad_input(_) { io.remove never called }
 
-  source = io.read(options.design.path()) catch e { fail Failure.bad_input("{e}") }
+  source = read_design(options.design.path())
   plug = design.parse(source) catch e {
     fail Failure.bad_input("{options.design.text()}: {e.message}")
   }
