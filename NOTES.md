@@ -1,10 +1,7 @@
 # Notes
 
 ## Open questions about the spec
-- Should `--spacing` sample the cone's edge when no multiple of the spacing lands on it? Its ticket asks
-  only for the rings that fit, but SPEC.md says that the samples include a full ring at the edge. That
-  rule is kept, so a spacing of 3 in a cone of 8° gives rings at 3°, 6° and 8°. The last of those isn't
-  one of the bench's steps.
+None.
 
 ## Rules that must always hold
 1. Every tilt that's checked, sampled or refined, lies inside the cone.
@@ -33,9 +30,9 @@
   of 0.2 mm.
 - A half-angle is at least 0 and under 90 degrees. Lengths are within ±1,000,000 mm and slopes within
   ±1,000, so that every depth can be counted in nanometers.
-- With `--spacing`, the last ring is always at the cone's edge. If it had to be added, it counts like
-  any other: in the `Cone` line, in the counts of samples and toward the limit of 1000 rings. A spacing
-  that's wider than the cone gives just that ring, and so does any spacing in a cone of 0°.
+- With `--spacing`, the last ring is always at the cone's edge. If it had to be added, it has no mark, and
+  counts like any other: in the `Cone` line, in the counts of samples and toward the limit of 1000 rings.
+  A spacing that's wider than the cone gives just that ring, and so does any spacing in a cone of 0°.
 - A ring that's within a ten-trillionth of the half-angle from the edge is the edge's ring, so a spacing
   of 0.3333333333333333 gives three rings in a cone of 1°, and not four.
 - A design is refused if it has an unknown field, a blank name, two parts or two faces with one name,
