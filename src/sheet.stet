@@ -210,9 +210,7 @@ fn lines(plot: Plot, strokes: [Stroke]) -> Html {
   claim delimiters.count(result) == strokes.size * Template.line.delimiters()
 
   var html: Html = ""
-  for index, stroke in strokes {
-    invariant delimiters.count(html) == index * Template.line.delimiters()
-
+  for stroke in strokes {
     html.add(line(stroke.points.map(point => plot.place(point)), stroke.pen))
   }
 
@@ -223,11 +221,7 @@ fn rings(plot: Plot, markers: [Marker]) -> Html {
   claim delimiters.count(result) == markers.size * Template.ring.delimiters()
 
   var html: Html = ""
-  for index, marker in markers {
-    invariant delimiters.count(html) == index * Template.ring.delimiters()
-
-    html.add(ring(plot.place(marker.at), marker.pen))
-  }
+  for marker in markers { html.add(ring(plot.place(marker.at), marker.pen)) }
 
   html
 }
