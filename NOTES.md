@@ -54,7 +54,7 @@ None.
   Only a lag that's itself short of its gap is lowered. A contact that isn't a signal tip keeps its depth.
 - Floats can't resolve a picometer in a huge plug, and rule 9 comes first. So a tie is as wide as their
   error, if that's more. That's 2e-15 of each of the two points' distances from the pivot, times one
-  plus its face's slopes. It passes a picometer at about 250 m, or 0.2 m on the steepest face.
+  plus its face's slopes. It exceeds a picometer from about 250 m, or 0.2 m on the steepest face.
 - "Waits for" names what's made last at its row's tilt. Ties go to the shield, then the earliest
   stage, then the contact that's listed first.
 - The tightest contact has the least worst lag minus gap, and is the first listed in a tie. The verdict
