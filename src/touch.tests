@@ -60,8 +60,19 @@ test "depths match the model's" (small: SmallPlug, lean: SmallAngle, toward: u8)
   reading = measure(plug, tilt)
   expect is_near(reading.shield, model_shield_depth(plug, tilt))
   for index, contact in plug.contacts {
-    expect is_near(reading.tips[index], model_depth(tilt, contact.tip, contact.face))
+    depth = model_depth(tilt, contact.tip, contact.face)
+    tip = reading.tips[index]
+    is_hidden = depth < model_shield_depth(plug, tilt) - 1e-9 and is_near(reading.shield, depth)
+    expect if is_hidden { tip == reading.shield - nanometer } else { is_near(tip, depth) }
   }
+}
+
+test "a tip that a slope brings 0.3 nm ahead gets a nanometer less than the shield" {
+  var plug = flat_plug(1.0, [vec3(0.2, -4.9, 0.0)], [vec3(0.2, 0.0, 0.0)])
+  plug.shield.face = Face { name: "shell", z: 0.2, slope_y: 0.02 }
+  plug.contacts[0].face = Face { name: "pad", z: 0.1, slope_x: 0.01 }
+  reading = measure(plug, Tilt { lean: 1.0, toward: 0.0 })
+  expect reading.shield == 0.10549 and reading.tips[0] == 0.105489
 }
 
 test "a tie has no margin, at any tilt and however its depth rounds" (
