@@ -72,6 +72,45 @@ pub const two_rows_json = """
   }
   """
 
+// L is short of its gap behind PE, whose face slopes.
+pub const ramped_earth_json = """
+  \{
+    "name": "Ramped earth",
+    "half_angle": 4,
+    "faces": [
+      \{"name": "shell", "z": 1},
+      \{"name": "pads", "z": 2},
+      \{"name": "ramp", "z": 0.5, "slope_x": 0.25}
+    ],
+    "shield": \{
+      "name": "Rim",
+      "face": "shell",
+      "edge": [[-4, 2, 0], [4, 2, 0], [4, -2, 0], [-4, -2, 0]]
+    },
+    "order": [
+      \{"name": "earth", "signal": false},
+      \{"name": "mains", "signal": false, "gap": 0.5},
+      \{"name": "data"}
+    ],
+    "contacts": [
+      \{"name": "PE", "face": "ramp", "stage": "earth", "tip": [1, 1, 0.5]},
+      \{"name": "L", "face": "shell", "stage": "mains", "tip": [-2, -1, 0.2]},
+      \{"name": "RX", "face": "pads", "stage": "data", "tip": [1, -0.5, -0.5]}
+    ]
+  }
+  """
+
+// The margin is 0.4 + 4 sin(lean) cos(toward).
+pub const side_pin_json = """
+  \{
+    "name": "Side pin",
+    "half_angle": 8,
+    "faces": [\{"name": "shell", "z": 5}, \{"name": "pad", "z": 5.4}],
+    "shield": \{"face": "shell", "edge": [[0, 0, 0]]},
+    "contacts": [\{"name": "A", "face": "pad", "tip": [4, 0, 0]}]
+  }
+  """
+
 test "bad input exits with 2, and gives no verdict" with scenarios {
   with_tool(() => {
     expect run_command("x")

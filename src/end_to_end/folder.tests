@@ -1,7 +1,8 @@
 // What a run replaces, removes and leaves alone in the views' folder.
 import server/scenarios { CommandResult, read_file, run_command, write_file }
 import /src/main {
-  all_views, boxed_json, close_tip, earthed_json, hotplug_json, notched_json, saved, with_tool,
+  all_views, boxed_json, close_tip, earthed_json, hotplug_json, notched_json, ramped_earth_json,
+  saved, side_pin_json, with_tool,
 }
 
 // Old views
@@ -49,13 +50,16 @@ test "a view never replaces the design" with scenarios {
 
 test "none of four views is saved if one would replace the design" with scenarios {
   view = all_views[each(0..4)]
+  (plug, folder, options) = each(
+    (hotplug_json, "", "--rings 1 --steps 4 --out ."),
+    (ramped_earth_json.bytes, "out/", "--out out"),
+  )
   with_tool(() => {
-    write_file(view, hotplug_json)
+    write_file("{folder}{view}", plug)
     stderr = "tiltcheck: a view would overwrite the design, so choose another --out\n"
-    expect run_command("{view} --rings 1 --steps 4 --out .")
-      == CommandResult { exit_code: 2, stderr }
-    expect saved(view).bytes == hotplug_json
-    expect all_views.count(other => read_file(other) is not none) == 1
+    expect run_command("{folder}{view} {options}") == CommandResult { exit_code: 2, stderr }
+    expect saved("{folder}{view}").bytes == plug
+    expect all_views.count(other => read_file("{folder}{other}") is not none) == 1
   })
 }
 
@@ -114,7 +118,8 @@ test "an old view that can't be removed exits with 3, and gives no verdict" with
   view = each("order-side.svg", "order-end.svg")
   with_tool(() => {
     write_file("views/{view}/notes.txt", "mine")
-    blocked = run_command("boxed.json --rings 1 --steps 4")
+    write_file("plug.json", side_pin_json)
+    blocked = run_command(each("boxed.json --rings 1 --steps 4", "plug.json"))
     expect blocked.exit_code == 3 and blocked.stdout == ""
     expect blocked.stderr.starts_with("tiltcheck: the views weren't saved: ")
     expect saved("views/{view}/notes.txt") == "mine"

@@ -66,12 +66,23 @@ test "the default grid finds a narrow dip near straight in" with scenarios {
 }
 
 test "a coarse grid finds a narrow dip near straight in" with scenarios {
-  with_tool(() => {
-    write_file("narrow.json", narrow_json)
-    checked = run_command("narrow.json --rings 3 --steps 4")
-    expect checked.stdout.contains("Worst margin  -0.003541 mm, for P0 at 0.954° toward 32.735°")
-    expect checked.exit_code == 1
-  })
+  stdout = """
+    Plug that fails near straight in: FAIL, P0 touches before Shield
+
+    Cone          10.084° half-angle, in 3 rings of 4 steps
+    Samples       13, with 0 failing
+    Worst sample  0.010781 mm, for P0 at 0.000° toward 0.000°
+    Refined       -0.003541 mm, for P0 at 0.954° toward 32.735°
+    Worst margin  -0.003541 mm, for P0 at 0.954° toward 32.735°
+    Shield touches at a depth of 2.422000 mm at that tilt.
+    A face slopes, so a roll or a sideways slide could cost margin. Neither is checked.
+
+                  Margin    Depth at   Margin at       Its own
+    Contact  straight in  worst tilt  worst tilt  worst margin   Lean  Toward  Result
+    P0          0.010781    2.418459   -0.003541     -0.003541  0.954  32.735  FAIL
+
+    """
+  expect_report(narrow_json, "--rings 3 --steps 4", 1, stdout)
 }
 
 // The tip is early only near the tilt where three of the shield's corners land together.

@@ -2,6 +2,34 @@
 import server/scenarios
 import /src/main { close_tip, expect_report }
 
+test "a tip that ties with the shield halfway between two nanometers passes" with scenarios {
+  plug = """
+    \{
+      "name": "Inch plug",
+      "half_angle": 0,
+      "faces": [\{"name": "shell", "z": 0.1984375}, \{"name": "pad", "z": -2.3415625}],
+      "shield": \{"face": "shell", "edge": [[0, 0, 0]]},
+      "contacts": [\{"name": "T", "face": "pad", "tip": [0, 0, -2.54]}]
+    }
+    """
+  stdout = """
+    Inch plug: PASS with no margin, T ties with Shield
+
+    Cone          0° half-angle, in 1 ring of 4 steps
+    Samples       5, with 0 failing
+    Worst sample  0.000000 mm, for T at 0.000° toward 0.000°
+    Refined       0.000000 mm, for T at 0.000° toward 0.000°
+    Worst margin  0.000000 mm, for T at 0.000° toward 0.000°
+    Shield touches at a depth of 0.198438 mm at that tilt.
+
+                  Margin    Depth at   Margin at       Its own
+    Contact  straight in  worst tilt  worst tilt  worst margin   Lean  Toward  Result
+    T           0.000000    0.198438    0.000000      0.000000  0.000   0.000  ok
+
+    """
+  expect_report(plug, "--rings 1 --steps 4", 0, stdout)
+}
+
 test "a tip that's half a nanometer ahead of the shield fails on the default grid" with scenarios {
   stdout = """
     Plug: FAIL, T touches before Shield
@@ -19,6 +47,48 @@ test "a tip that's half a nanometer ahead of the shield fails on the default gri
 
     """
   expect_report(close_tip("2.314244"), "", 1, stdout)
+}
+
+test "the nanometer that an early tip loses changes no lag" with scenarios {
+  plug = """
+    \{
+      "name": "Near miss",
+      "half_angle": 0,
+      "faces": [
+        \{"name": "shell", "z": 5},
+        \{"name": "near", "z": 4.9999997},
+        \{"name": "far", "z": 5.9999997}
+      ],
+      "shield": \{"face": "shell", "edge": [[-4, 2, 0], [4, 2, 0], [4, -2, 0], [-4, -2, 0]]},
+      "order": [\{"name": "data", "gap": 0.5}, \{"name": "sense", "signal": false, "gap": 1}],
+      "contacts": [
+        \{"name": "D", "face": "near", "stage": "data", "tip": [1, 0, 0]},
+        \{"name": "DET", "face": "far", "stage": "sense", "tip": [-1, 0, 0]}
+      ]
+    }
+    """
+  stdout = """
+    Near miss: FAIL, D touches before Shield
+
+    Cone          0° half-angle, in 1 ring of 4 steps
+    Samples       5, with 5 failing
+    Worst sample  -0.000001 mm, for D at 0.000° toward 0.000°
+    Refined       -0.000001 mm, for D at 0.000° toward 0.000°
+    Worst margin  -0.000001 mm, for D at 0.000° toward 0.000°
+    Shield touches at a depth of 5.000000 mm at that tilt.
+
+                  Margin    Depth at   Margin at       Its own
+    Contact  straight in  worst tilt  worst tilt  worst margin   Lean  Toward  Result
+    D          -0.000001    4.999999   -0.000001     -0.000001  0.000   0.000  FAIL
+
+    Samples out of order: 5
+
+    Contact  Stage  Waits for  Worst lag       Gap   Lean  Toward  Result
+    D        data   Shield      0.000000  0.500000  0.000   0.000  EARLY
+    DET      sense  D           1.000000  1.000000  0.000   0.000  ok
+
+    """
+  expect_report(plug, "--rings 1 --steps 4", 1, stdout)
 }
 
 test "a lag that equals its gap passes with no margin" with scenarios {

@@ -1,6 +1,6 @@
 // The report on a design that has a mating order.
 import server/scenarios
-import /src/main { earthed_json, expect_report, hotplug_json }
+import /src/main { earthed_json, expect_report, hotplug_json, ramped_earth_json }
 
 test "a tilt that puts power before ground fails, though the shield is first" with scenarios {
   stdout = """
@@ -66,6 +66,63 @@ test "power may come before one ground pin, if either pin will do" with scenario
   expect_report(plug, "", 0, stdout)
 }
 
+test "of stages that are made together, the earliest is named as what's waited for" with scenarios {
+  plug = """
+    \{
+      "name": "Level stages",
+      "half_angle": 0,
+      "faces": [\{"name": "shell", "z": 1}, \{"name": "pads", "z": 2}],
+      "shield": \{"face": "shell", "edge": [[-4, 2, 0], [4, 2, 0], [4, -2, 0], [-4, -2, 0]]},
+      "order": [
+        \{"name": "earth", "signal": false},
+        \{"name": "ground", "needs": "any"},
+        \{"name": "power"},
+        \{"name": "data"},
+        \{"name": "sense", "signal": false, "gap": 0.25}
+      ],
+      "contacts": [
+        \{"name": "PE", "face": "shell", "stage": "earth", "tip": [0, 0, 0]},
+        \{"name": "G1", "face": "pads", "stage": "ground", "tip": [-3, 0, -0.9]},
+        \{"name": "G2", "face": "pads", "stage": "ground", "tip": [3, 0, -0.2]},
+        \{"name": "V", "face": "pads", "stage": "power", "tip": [2, 0, -0.2]},
+        \{"name": "D+", "face": "pads", "stage": "data", "tip": [1, 0, -0.6]},
+        \{"name": "D-", "face": "pads", "stage": "data", "tip": [-1, 0, -0.6]},
+        \{"name": "DET", "face": "pads", "stage": "sense", "tip": [0, 1, -1]}
+      ]
+    }
+    """
+  stdout = """
+    Level stages: PASS with no margin, V is just in order
+
+    Cone          0° half-angle, in 1 ring of 4 steps
+    Samples       5, with 0 failing
+    Worst sample  1.200000 mm, for G2 at 0.000° toward 0.000°
+    Refined       1.200000 mm, for G2 at 0.000° toward 0.000°
+    Worst margin  1.200000 mm, for G2 at 0.000° toward 0.000°
+    Shield touches at a depth of 1.000000 mm at that tilt.
+
+                  Margin    Depth at   Margin at       Its own
+    Contact  straight in  worst tilt  worst tilt  worst margin   Lean  Toward  Result
+    G1          1.900000    2.900000    1.900000      1.900000  0.000   0.000  ok
+    G2          1.200000    2.200000    1.200000      1.200000  0.000   0.000  ok
+    V           1.200000    2.200000    1.200000      1.200000  0.000   0.000  ok
+    D+          1.600000    2.600000    1.600000      1.600000  0.000   0.000  ok
+    D-          1.600000    2.600000    1.600000      1.600000  0.000   0.000  ok
+
+    Samples out of order: 0
+
+    Contact  Stage   Waits for  Worst lag       Gap   Lean  Toward  Result
+    G1       ground  Shield      1.900000  0.000000  0.000   0.000  ok
+    G2       ground  Shield      1.200000  0.000000  0.000   0.000  ok
+    V        power   ground      0.000000  0.000000  0.000   0.000  ok
+    D+       data    ground      0.400000  0.000000  0.000   0.000  ok
+    D-       data    ground      0.400000  0.000000  0.000   0.000  ok
+    DET      sense   D+          0.400000  0.250000  0.000   0.000  ok
+
+    """
+  expect_report(plug, "--rings 1 --steps 4", 0, stdout)
+}
+
 test "an earth pin may lead the shield" with scenarios {
   stdout = """
     Earthed plug: PASS, the order holds
@@ -89,6 +146,32 @@ test "an earth pin may lead the shield" with scenarios {
 
     """
   expect_report(earthed_json, "", 0, stdout)
+}
+
+test "a contact that isn't a signal tip fails if it's short of its gap" with scenarios {
+  stdout = """
+    Ramped earth: FAIL, L is out of order
+
+    Cone          4° half-angle, in 12 rings of 72 steps
+    Samples       865, with 0 failing
+    Worst sample  1.500000 mm, for RX at 0.000° toward 0.000°
+    Refined       1.500000 mm, for RX at 0.000° toward 0.000°
+    Worst margin  1.500000 mm, for RX at 0.000° toward 0.000°
+    Rim touches at a depth of 1.000000 mm at that tilt.
+    A face slopes, so a roll or a sideways slide could cost margin. Neither is checked.
+
+                  Margin    Depth at   Margin at       Its own
+    Contact  straight in  worst tilt  worst tilt  worst margin   Lean  Toward  Result
+    RX          1.500000    2.500000    1.500000      1.500000  0.000   0.000  ok
+
+    Samples out of order: 272
+
+    Contact  Stage  Waits for  Worst lag       Gap   Lean   Toward  Result
+    L        mains  PE          0.291167  0.500000  4.000   32.686  EARLY
+    RX       data   L           1.486139  0.000000  4.000  189.462  ok
+
+    """
+  expect_report(ramped_earth_json, "", 1, stdout)
 }
 
 test "a contact that's only early between samples fails" with scenarios {

@@ -2,7 +2,7 @@
 import server/scenarios { CommandResult, read_file, run_command, write_file }
 import /src/main {
   all_views, earthed_json, expect_report, hotplug_json, lone_contact, notched_json, saved,
-  with_tool,
+  side_pin_json, with_tool,
 }
 
 const two_pin_json = """
@@ -189,6 +189,40 @@ test "a spacing that misses the cone's edge gets one more ring there" with scena
     expect printed.contains("   1     2  20.000  180.000  -1.368081  D+         FAIL\n")
     expect printed.contains("   2     2  30.000  180.000  -2.000000  D+         FAIL\n")
   })
+}
+
+test "the ring that's added at the edge is listed and counted like any other" with scenarios {
+  stdout = """
+    Side pin: FAIL, A touches before Shield
+
+    Cone          8° half-angle, in 3 rings of 4 steps
+    Samples       13, with 2 failing
+    Worst sample  -0.156692 mm, for A at 8.000° toward 180.000°
+    Refined       -0.156692 mm, for A at 8.000° toward 180.000°
+    Worst margin  -0.156692 mm, for A at 8.000° toward 180.000°
+    Shield touches at a depth of 5.000000 mm at that tilt.
+
+                  Margin    Depth at   Margin at       Its own
+    Contact  straight in  worst tilt  worst tilt  worst margin   Lean   Toward  Result
+    A           0.400000    4.843308   -0.156692     -0.156692  8.000  180.000  FAIL
+
+    Ring  Step   Lean   Toward     Margin  First tip  Result
+       0     0  0.000    0.000   0.400000  A          ok
+       1     0  3.000    0.000   0.609344  A          ok
+       1     1  3.000   90.000   0.400000  A          ok
+       1     2  3.000  180.000   0.190656  A          ok
+       1     3  3.000  270.000   0.400000  A          ok
+       2     0  6.000    0.000   0.818114  A          ok
+       2     1  6.000   90.000   0.400000  A          ok
+       2     2  6.000  180.000  -0.018114  A          FAIL
+       2     3  6.000  270.000   0.400000  A          ok
+       3     0  8.000    0.000   0.956692  A          ok
+       3     1  8.000   90.000   0.400000  A          ok
+       3     2  8.000  180.000  -0.156692  A          FAIL
+       3     3  8.000  270.000   0.400000  A          ok
+
+    """
+  expect_report(side_pin_json, "--spacing 3 --steps 4 --samples", 1, stdout)
 }
 
 test "a depth that's between two nanometers rounds alike with --spacing and --rings"
