@@ -1,6 +1,6 @@
 import vectors { vec3 }
 import ./design { Stage }
-import ./plugs { SmallOrderedPlug, SmallPlug, SmallPoint, flat_plug, model_depth, model_lag }
+import ./plugs { SmallOrderedPlug, SmallPlug, SmallPoint, flat_plug, model_lag, model_margin }
 
 // Twice the search's tolerance, and most of a nanometer.
 const shortfalls = [2e-7, 8e-7]
@@ -13,8 +13,7 @@ test "no grid passes a tip that leads the shield by more than the tolerance" (sm
   var plug = small.design()
   plug.contacts.truncate(1)
   tilt = run(plug, 4, 9).margins.refined[0].tilt
-  margin = model_depth(tilt, plug.contacts[0].tip, plug.contacts[0].face)
-    - plugs.model_shield_depth(plug, tilt)
+  margin = model_margin(plug, tilt, plug.contacts[0])
   plug.contacts[0].face.z -= margin + each(shortfalls)
   expect fails_on_every_grid(plug)
 }
@@ -27,7 +26,7 @@ test "no grid passes a contact that's short of its gap by more than the toleranc
   for edit contact in plug.contacts { contact.face.z += 50.0 * F64(contact.stage + 1) }
   worst = run(plug, 4, 9).lags?.worst.last() else panic("it has an order")
   lag = model_lag(plug, worst.tilt, plug.contacts[worst.contact]) else panic("it waits")
-  plug.contacts[worst.contact].face.z -= lag - F64(worst.gap.units) / 1e6 + each(shortfalls)
+  plug.contacts[worst.contact].face.z -= lag - F64(worst.gap) + each(shortfalls)
   expect fails_on_every_grid(plug)
 }
 

@@ -197,7 +197,7 @@ fn timings(plug: Design, tilt: Tilt) -> List<Timing> {
     var last = made[..contact.stage].max_by(earlier => earlier.depth) else shield
     if stage.is_signal and shield.depth > last.depth { last = shield }
 
-    touch.timing(turn, contact, last, F64(stage.gap.units) / 1e6)
+    touch.timing(turn, contact, last, F64(stage.gap))
   })
 }
 

@@ -1,6 +1,8 @@
 import vectors { vec3 }
 import ./design { Needs, Stage }
-import ./plugs { SmallAngle, SmallOrderedPlug, flat_plug, model_depth, model_lag, move_socket }
+import ./plugs {
+  SmallOrderedPlug, SmallTilt, flat_plug, model_depth, model_lag, move_socket, rounding_allowance,
+}
 
 const straight = Tilt { lean: 0.0, toward: 0.0 }
 
@@ -61,26 +63,25 @@ test "one nanometer decides whether a contact is early" {
   expect lag.is_early() == is_early
 }
 
-test "lags match the model's" (small: SmallOrderedPlug, lean: SmallAngle, toward: u8) {
+test "lags match the model's" (small: SmallOrderedPlug, drawn: SmallTilt) {
   plug = small.design()
-  tilt = Tilt { lean: F64(lean), toward: F64(toward) * 1.41 }
+  tilt = drawn.tilt()
   lags = measure(plug, tilt)
   expected = plug.contacts.filter_map(contact => model_lag(plug, tilt, contact))
   expect lags.size == expected.size
   for index, lag in lags {
-    expect (F64(lag.length.units) / 1e6 - expected[index]).abs() <= 1.01e-6
+    expect (F64(lag.length) - expected[index]).abs() <= rounding_allowance
     expect lag.gap == plug.order[plug.contacts[lag.contact].stage].gap
   }
 }
 
 test "a lag that equals its gap has no slack, at any tilt and however its depths round" (
   small: SmallOrderedPlug,
-  lean: SmallAngle,
-  toward: u8,
+  drawn: SmallTilt,
   nanometers: u8,
 ) {
   var plug = small.design()
-  tilt = Tilt { lean: F64(lean), toward: F64(toward) * 1.41 }
+  tilt = drawn.tilt()
   index = waiting(plug)[0]
   contact = copy plug.contacts[index]
   plug.order[contact.stage].gap = Millimeters.units(Int(nanometers))
@@ -96,16 +97,15 @@ test "a lag that equals its gap has no slack, at any tilt and however its depths
 
 test "a contact is early exactly when it's over a picometer short, however its depths round" (
   small: SmallOrderedPlug,
-  lean: SmallAngle,
-  toward: u8,
+  drawn: SmallTilt,
   choice: u8,
 ) {
   var plug = small.design()
-  tilt = Tilt { lean: F64(lean), toward: F64(toward) * 1.41 }
+  tilt = drawn.tilt()
   at = Int(choice) % waiting(plug).size
   index = waiting(plug)[at]
   contact = copy plug.contacts[index]
-  gap = F64(plug.order[contact.stage].gap.units) / 1e6
+  gap = F64(plug.order[contact.stage].gap)
   shortfall = each(plugs.near_misses)
   before = model_lag(plug, tilt, contact) else panic("it waits for something")
   plug.contacts[index].face.z += gap - shortfall - before

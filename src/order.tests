@@ -2,7 +2,7 @@ import random
 import vectors { Vec3, vec3 }
 import ./cone { HalfAngle, Rings, Steps }
 import ./design { Needs, Stage }
-import ./plugs { SmallOrderedPlug, flat_plug, model_lag }
+import ./plugs { SmallOrderedPlug, flat_plug, model_lag, rounding_allowance }
 
 fn swept(plug: Design, rings: Rings, steps: Steps) -> OrderSweep {
   run(plug, sweep.run(plug.signals(), rings, steps))
@@ -55,22 +55,23 @@ test "a sample is out of order when the model has a contact early" (small: Small
   checked = run(plug, margins)
   for index, sample in margins.samples {
     slacks = plug.contacts.filter_map(contact => {
-      (try model_lag(plug, sample.tilt, contact)) - F64(plug.order[contact.stage].gap.units) / 1e6
+      (try model_lag(plug, sample.tilt, contact)) - F64(plug.order[contact.stage].gap)
     })
 
     least = slacks.min() else panic("a signal tip waits for the shield")
-    if least.abs() > 1.01e-6 { expect checked.out_of_order[index] == (least < 0.0) }
+    if least.abs() > rounding_allowance { expect checked.out_of_order[index] == (least < 0.0) }
   }
 }
 
 // Expects a worst lag to be the model's at its own tilt, and no higher than at any of `tilts`.
 fn expect_lowest(plug: Design, worst: Lag, tilts: [Tilt]) {
   contact = plug.contacts[worst.contact]
-  length = F64(worst.length.units) / 1e6
+  length = F64(worst.length)
   expect worst.tilt.is_inside(plug.half_angle)
-  expect model_lag(plug, worst.tilt, contact) is some(own) and (own - length).abs() <= 1.01e-6
+  expect model_lag(plug, worst.tilt, contact) is some(own)
+    and (own - length).abs() <= rounding_allowance
   for tilt in tilts {
-    expect model_lag(plug, tilt, contact) is some(other) and length <= other + 1.01e-6
+    expect model_lag(plug, tilt, contact) is some(other) and length <= other + rounding_allowance
   }
 }
 

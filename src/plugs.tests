@@ -84,6 +84,16 @@ pub fn SmallPlug.design(self) -> Design {
   Design { name: "Plug", half_angle: F64(@half_angle), shield, contacts }
 }
 
+// A generated tilt. Its lean is in whole degrees.
+pub data SmallTilt { lean: SmallAngle, direction: u8 }
+
+// This spreads a byte's values over the whole turn, from 0 to 359.55 degrees.
+const degrees_per_direction = 1.41
+
+pub fn SmallTilt.tilt(self) -> Tilt {
+  Tilt { lean: F64(@lean), toward: F64(@direction) * degrees_per_direction }
+}
+
 pub data SmallStage { needs: Needs, gap: u8, is_signal: Bool, contacts: SmallContacts }
 pub type SmallOrder = List<SmallStage> where 1 <= it.size <= 4
 
@@ -138,6 +148,10 @@ pub fn model_shield_depth(plug: Design, tilt: Tilt) -> F64 {
   depth
 }
 
+pub fn model_margin(plug: Design, tilt: Tilt, contact: Contact) -> F64 {
+  model_depth(tilt, contact.tip, contact.face) - model_shield_depth(plug, tilt)
+}
+
 // Returns none if the contact waits for nothing.
 pub fn model_lag(plug: Design, tilt: Tilt, contact: Contact) -> F64? {
   var waits = List<F64>()
@@ -155,6 +169,10 @@ pub fn model_lag(plug: Design, tilt: Tilt, contact: Contact) -> F64? {
 
   model_depth(tilt, contact.tip, contact.face) - (try waits.max())
 }
+
+// How far a margin or a lag may be from the model's, in millimeters. Each of its two depths is
+// rounded by up to half a nanometer, and the extra hundredth is for the noise of floats.
+pub const rounding_allowance = 1.01e-6
 
 // How far a part is ahead of where it would tie, in millimeters. All are under a nanometer, and
 // they lie on both sides of the picometer that's allowed.

@@ -1,6 +1,6 @@
 import vectors { vec3 }
 import ./design { Design }
-import ./plugs { SmallAngle, SmallPlug, flat_face, flat_plug, model_depth, model_shield_depth }
+import ./plugs { SmallPlug, SmallTilt, flat_face, flat_plug, model_depth, model_margin }
 
 fn shield_tangent(plug: Design, lean: Vec2<F64>) -> Tangent {
   tangent_at(plug.contacts[0], touch.shield_lead(plug.shield), lean)
@@ -10,11 +10,6 @@ fn search_from(plug: Design, lean: F64, toward: F64) -> Estimate {
   leads = [touch.shield_lead(plug.shield)]
   tilt = worst_tilt(plug.half_angle, plug.contacts[0], leads, Tilt { lean, toward })
   Estimate { tilt, margin: shield_tangent(plug, touch.lean_vector(tilt)).margin }
-}
-
-fn model_margin(plug: Design, tilt: Tilt) -> F64 {
-  contact = plug.contacts[0]
-  model_depth(tilt, contact.tip, contact.face) - model_shield_depth(plug, tilt)
 }
 
 test "it follows the cone's edge to a smooth low point" {
@@ -75,8 +70,8 @@ test "slopes match the model's differences, even straight in" {
   lean = each(vec2(0.0, 0.0), vec2(12.0, -7.0))
   slopes = shield_tangent(plug, lean).slope
   for axis, nudge in [vec2(1e-4, 0.0), vec2(0.0, 1e-4)] {
-    rise = model_margin(plug, touch.tilt_of(lean + nudge))
-      - model_margin(plug, touch.tilt_of(lean - nudge))
+    rise = model_margin(plug, touch.tilt_of(lean + nudge), plug.contacts[0])
+      - model_margin(plug, touch.tilt_of(lean - nudge), plug.contacts[0])
     expect (slopes.component(axis) - rise / 2e-4).abs() < 1e-8
   }
 }
@@ -89,23 +84,23 @@ test "it stays in the cone, never climbs, and gives its tilt's margin" (
   start = Tilt { lean: plug.half_angle, toward: F64(toward) }
   found = search_from(plug, start.lean, start.toward)
   expect 0.0 <= found.tilt.lean <= plug.half_angle
-  expect found.margin <= model_margin(plug, start) + 1e-12
-  expect (found.margin - model_margin(plug, found.tilt)).abs() < 1e-12
+  expect found.margin <= model_margin(plug, start, plug.contacts[0]) + 1e-12
+  expect (found.margin - model_margin(plug, found.tilt, plug.contacts[0])).abs() < 1e-12
 }
 
 // Every cut of the cone relies on this.
 test "no margin sags further below a tangent plane than its bend allows" (
   small: SmallPlug,
-  from: (SmallAngle, u8),
-  to: (SmallAngle, u8),
+  from: SmallTilt,
+  to: SmallTilt,
 ) {
   plug = small.design()
-  start = touch.lean_vector(Tilt { lean: F64(from.0), toward: F64(from.1) * 1.41 })
+  start = touch.lean_vector(from.tilt())
   here = shield_tangent(plug, start)
-  way = touch.lean_vector(Tilt { lean: F64(to.0), toward: F64(to.1) * 1.41 }) - start
+  way = touch.lean_vector(to.tilt()) - start
   for step in [way, way / 10.0, way / -10.0] {
     sag = here.bend * step.length().to_radians().powi(2) / 2.0
-    expect model_margin(plug, touch.tilt_of(start + step))
+    expect model_margin(plug, touch.tilt_of(start + step), plug.contacts[0])
       >= here.margin + here.slope.dot(step) - sag - 1e-12
   }
 }
@@ -120,11 +115,10 @@ test "a margin that's the same at every tilt has no bend, so the search ends at 
 
 test "a point's weights account for all that a tilt does to its depth" (
   small: SmallPlug,
-  lean: SmallAngle,
-  toward: u8,
+  drawn: SmallTilt,
 ) {
   contact = small.design().contacts[0]
-  tilt = Tilt { lean: F64(lean), toward: F64(toward) * 1.41 }
+  tilt = drawn.tilt()
   x = tilt.toward.to_radians().cos()
   y = tilt.toward.to_radians().sin()
   sine = tilt.lean.to_radians().sin()

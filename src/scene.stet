@@ -55,6 +55,4 @@ fn pin_at(turn: space.Quat<F64>, point: Vec3<F64>, back: F64, stop: Depth, landi
   }
 }
 
-fn inserted(point: Vec3<F64>, depth: Depth) -> Vec3<F64> {
-  point + vec3(0.0, 0.0, F64(depth.units) / 1e6)
-}
+fn inserted(point: Vec3<F64>, depth: Depth) -> Vec3<F64> { point + vec3(0.0, 0.0, F64(depth)) }

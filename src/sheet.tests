@@ -19,18 +19,12 @@ table Piece | text: Str {
   cdata     | "]]>"
 }
 
-test "no text can add a tag" (pieces: List<Piece>, rest: Text) {
-  svg = sheet_with(pieces.map(piece => piece.text).join("") + rest).svg()
-  plain = sheet_with("A").svg()
-  expect svg.count("<") == plain.count("<") and svg.count(">") == plain.count(">")
-  expect not svg.contains("&bogus;")
-}
-
 // The proof stops before the last step of `svg`, and says nothing about entities.
-test "no text can add a quote or an entity" (pieces: List<Piece>, rest: Text) {
+test "no text can add a tag, a quote or an entity" (pieces: List<Piece>, rest: Text) {
   svg = sheet_with(pieces.map(piece => piece.text).join("") + rest).svg()
   plain = sheet_with("A").svg()
-  expect svg.count(`"`) == plain.count(`"`) and svg.count("'") == plain.count("'")
+  for delimiter in ["<", ">", `"`, "'"] { expect svg.count(delimiter) == plain.count(delimiter) }
+  expect not svg.contains("&bogus;")
 
   escapes = ["&amp;", "&lt;", "&gt;", "&quot;", "&#39;", "&#13;"]
   expect svg.count("&") == escapes.sum(escape => svg.count(escape))

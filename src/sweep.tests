@@ -1,6 +1,6 @@
 import random
 import vectors { vec3 }
-import ./plugs { SmallPlug, flat_plug, level_tilts, model_depth, model_shield_depth, warped_plug }
+import ./plugs { SmallPlug, flat_plug, level_tilts, model_margin, rounding_allowance, warped_plug }
 
 test "a tip that's beside the shield fails only when the plug leans" {
   corners = [vec3(-2.0, 0.0, 0.0), vec3(2.0, 0.0, 0.0)]
@@ -32,10 +32,10 @@ test "a refined tilt that only equals a contact's worst sample isn't its worst" 
 test "each sample's margin and mark match the model's" (small: SmallPlug) {
   plug = small.design()
   for reading in run(plug, 2, 6).sampled {
-    tips = plug.contacts.map(contact => model_depth(reading.tilt, contact.tip, contact.face))
-    expected = (tips.min() else panic("there's a tip")) - model_shield_depth(plug, reading.tilt)
-    expect (F64(reading.margin().units) / 1e6 - expected).abs() <= 1.01e-6
-    if expected.abs() > 1.01e-6 { expect reading.is_failing() == (expected < 0.0) }
+    margins = plug.contacts.map(contact => model_margin(plug, reading.tilt, contact))
+    expected = margins.min() else panic("there's a tip")
+    expect (F64(reading.margin()) - expected).abs() <= rounding_allowance
+    if expected.abs() > rounding_allowance { expect reading.is_failing() == (expected < 0.0) }
   }
 }
 
@@ -63,13 +63,12 @@ test "a failing tilt between samples is found, though another contact has the wo
 // Expects a plug whose samples all pass to be failed, at least as badly as the model has it at
 // `tilt`.
 fn expect_found_between_samples(plug: Design, tilt: Tilt) {
-  contact = plug.contacts[0]
-  margin = model_depth(tilt, contact.tip, contact.face) - model_shield_depth(plug, tilt)
+  margin = model_margin(plug, tilt, plug.contacts[0])
   expect margin < 0.0
 
   swept = run(plug, 3, 8)
   expect swept.sampled.all(reading => not reading.is_failing())
-  expect not swept.passes() and F64(swept.worst().margin().units) / 1e6 <= margin + 1.01e-6
+  expect not swept.passes() and F64(swept.worst().margin()) <= margin + rounding_allowance
 }
 
 test "a failing tilt is found from a dip at the edge that isn't the worst sample" {
@@ -101,13 +100,12 @@ test "no tilt of a finer grid is worse than what's reported" (small: SmallPlug) 
     for ring in 0..=25 {
       for step in 0..199 {
         tilt = Tilt { lean: plug.half_angle * F64(ring) / 25.0, toward: 360.0 * F64(step) / 199.0 }
-        margin = model_depth(tilt, contact.tip, contact.face) - model_shield_depth(plug, tilt)
-        lowest = min(lowest, margin)
+        lowest = min(lowest, model_margin(plug, tilt, contact))
       }
     }
 
-    expect F64(swept.worst_for(index).margin_of(index).units) / 1e6 <= lowest + 1.01e-6
-    expect F64(swept.worst().margin().units) / 1e6 <= lowest + 1.01e-6
+    expect F64(swept.worst_for(index).margin_of(index)) <= lowest + rounding_allowance
+    expect F64(swept.worst().margin()) <= lowest + rounding_allowance
   }
 }
 
@@ -116,10 +114,9 @@ test "on any grid, no narrow valley goes lower than what's reported" (seed: u32)
   for _ in 0..20 {
     plug = warped_plug(edit rng)
     reported = run(plug, 1 + rng.below(3), 4 + rng.below(5)).worst().margin()
-    contact = plug.contacts[0]
     for tilt in level_tilts(plug) {
-      margin = model_depth(tilt, contact.tip, contact.face) - model_shield_depth(plug, tilt)
-      expect F64(reported.units) / 1e6 <= margin + 1.01e-6
+      margin = model_margin(plug, tilt, plug.contacts[0])
+      expect F64(reported) <= margin + rounding_allowance
     }
   }
 }

@@ -1,5 +1,5 @@
 import ./design { Contact, Stage }
-import ./plugs { SmallAngle, SmallPlug, flat_face, flat_plug, model_depth, model_shield_depth }
+import ./plugs { SmallPlug, SmallTilt, flat_face, flat_plug, model_depth, model_shield_depth }
 
 const straight = Tilt { lean: 0.0, toward: 0.0 }
 
@@ -50,13 +50,12 @@ test "the largest lengths and slopes still have a depth" {
   expect measure(plug, Tilt { lean: 35.26, toward: 45.0 }).tips[0] > 2_000_000_000
 }
 
-fn is_near(depth: Depth, expected: F64) -> Bool {
-  (F64(depth.units) / 1e6 - expected).abs() <= 0.51e-6
-}
+// One depth is rounded by up to half a nanometer, and the rest is for the noise of floats.
+fn is_near(depth: Depth, expected: F64) -> Bool { (F64(depth) - expected).abs() <= 0.51e-6 }
 
-test "depths match the model's" (small: SmallPlug, lean: SmallAngle, toward: u8) {
+test "depths match the model's" (small: SmallPlug, drawn: SmallTilt) {
   plug = small.design()
-  tilt = Tilt { lean: F64(lean), toward: F64(toward) * 1.41 }
+  tilt = drawn.tilt()
   reading = measure(plug, tilt)
   expect is_near(reading.shield, model_shield_depth(plug, tilt))
   for index, contact in plug.contacts {
@@ -77,12 +76,11 @@ test "a tip that a slope brings 0.3 nm ahead gets a nanometer less than the shie
 
 test "a tie has no margin, at any tilt and however its depth rounds" (
   small: SmallPlug,
-  lean: SmallAngle,
-  toward: u8,
+  drawn: SmallTilt,
 ) {
   // Both faces are moved, so that the model has the tip and the shield touch at one depth.
   var plug = small.design()
-  tilt = Tilt { lean: F64(lean), toward: F64(toward) * 1.41 }
+  tilt = drawn.tilt()
   depth = 2.0 + F64(each(0..20)) * 1e-7
   plug.shield.face.z += depth - model_shield_depth(plug, tilt)
   plug.contacts[0].face.z += depth - model_depth(tilt, plug.contacts[0].tip, plug.contacts[0].face)
@@ -91,12 +89,11 @@ test "a tie has no margin, at any tilt and however its depth rounds" (
 
 test "a signal tip fails exactly when it leads by over a picometer, however its depth rounds" (
   small: SmallPlug,
-  lean: SmallAngle,
-  toward: u8,
+  drawn: SmallTilt,
   is_signal: Bool,
 ) {
   var plug = Design { ..small.design(), order: [Stage { name: "only", is_signal }] }
-  tilt = Tilt { lean: F64(lean), toward: F64(toward) * 1.41 }
+  tilt = drawn.tilt()
   depth = 2.00000003 + F64(each(0..10)) * 1e-7
   lead = each(plugs.near_misses)
   plug.shield.face.z += depth - model_shield_depth(plug, tilt)
