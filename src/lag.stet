@@ -2,7 +2,8 @@
 import extra/space { Quat }
 import ./cone { Tilt }
 import ./design { Contact, Design, Gap, Millimeters, Name }
-import ./touch { Arrival, Depth, Lead, Probe, Reading, Timing }
+import ./ties { Arrival, Timing }
+import ./touch { Depth, Lead, Probe, Reading }
 
 pub data Lag {
   contact: Int,  // its position in the design
@@ -94,7 +95,7 @@ pub fn measure(plug: Design, tilt: Tilt) -> List<Lag> {
 
   // Each lag is exact, unless that would part a tie by a nanometer, or show an early one as a tie.
   claim every at, found in result {
-    depths = touch.rounded(plug, tilt)
+    depths = touch.measure(plug, tilt, :lags)
     gap = found.gap.units
     if is_behind_by(plug, depths, found.contact, gap) and timings(plug, tilt)[at] is :early {
       found.length.units == gap - 1
@@ -105,29 +106,20 @@ pub fn measure(plug: Design, tilt: Tilt) -> List<Lag> {
     }
   }
 
-  reading = touch.rounded(plug, tilt)
+  reading = touch.measure(plug, tilt, :lags)
   made = List.filled_by(plug.order.size, stage => made_at(plug, reading, stage))
   lags = waiting(plug).map(contact => lag_of(plug, reading, made, contact))
-  if lags.all(found => found.slack().abs() > touch.nanometer) { return lags }
+  if lags.all(found => not ties.are_close(found.length, found.gap)) { return lags }
 
   unrounded = timings(plug, tilt)
-  List.filled_by(lags.size, at => Lag { ..lags[at], length: settled(lags[at], unrounded[at]) })
+  List.filled_by(lags.size, at => {
+    Lag { ..lags[at], length: ties.settled(lags[at].length, lags[at].gap, unrounded[at]) }
+  })
 }
 
 spec fn is_parted(plug: Design, reading: Reading, found: Lag) -> Bool {
   is_behind_by(plug, reading, found.contact, found.gap.units - 1)
     or is_behind_by(plug, reading, found.contact, found.gap.units + 1)
-}
-
-// Returns a lag's length, moved by a nanometer if rounding has misjudged it.
-fn settled(found: Lag, timing: Timing) -> Millimeters {
-  match timing {
-    :early if found.slack() == 0 => found.gap - touch.nanometer
-
-    // If a tie is halfway between two nanometers, its two depths can be rounded opposite ways.
-    :tied if found.slack().abs() == touch.nanometer => found.gap
-    else => found.length
-  }
 }
 
 // Returns the depth at which a stage is made.
@@ -197,7 +189,7 @@ fn timings(plug: Design, tilt: Tilt) -> List<Timing> {
     var last = made[..contact.stage].max_by(earlier => earlier.depth) else shield
     if stage.is_signal and shield.depth > last.depth { last = shield }
 
-    touch.timing(turn, contact, last, F64(stage.gap))
+    ties.timing(touch.tip_arrival(turn, contact), last, F64(stage.gap))
   })
 }
 
@@ -235,13 +227,7 @@ pub fn leads(plug: Design, contact: Contact) -> List<Lead> {
 
 fn probe_of(contact: Contact) -> Probe { Probe { point: contact.tip, face: contact.face } }
 
-// Returns the depth at which a lead is made.
-fn depth_of(turn: Quat<F64>, lead: Lead) -> Depth {
-  lead.probes.map(probe => touch.depth_of(turn, probe.point, probe.face)).min()
-    else panic("a lead has a probe")
-}
-
-// The same, with no rounding.
+// Returns the depth at which a lead is made, with no rounding.
 fn travel_of(turn: Quat<F64>, lead: Lead) -> F64 {
   lead.probes.map(probe => touch.travel(turn, probe.point, probe.face)).min()
     else panic("a lead has a probe")
@@ -257,10 +243,6 @@ pub fn Lag.waits_for(self, plug: Design) -> Name {
   turn = touch.rotation(touch.lean_vector(@tilt))
   awaited = leads(plug, plug.contacts[@contact])
   last = last_travel(turn, awaited)
-  last_depth = awaited.map(lead => depth_of(turn, lead)).max()
-  named = awaited.first_where(lead => {
-    depth_of(turn, lead) == last_depth or last - travel_of(turn, lead) < touch.noise
-  })
-
+  named = awaited.first_where(lead => ties.are_level(travel_of(turn, lead), last))
   named?.name else panic("one of the leads is the last")
 }

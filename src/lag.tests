@@ -112,7 +112,7 @@ test "a contact is early exactly when it's over a picometer short, however its d
   move_socket(edit plug, F64(each(0..10)) * 1e-7)
 
   found = measure(plug, tilt)[at]
-  expect found.is_early() == (shortfall > 1e-9) and found.slack().abs() <= touch.nanometer
+  expect found.is_early() == (shortfall > 1e-9) and found.slack().abs() <= ties.nanometer
 }
 
 test "a tip that's only just ahead of the shield changes no lag that isn't tied with its gap" {

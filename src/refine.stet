@@ -12,6 +12,7 @@ import vectors { Vec2, Vec3, vec2 }
 import extra/dual { Dual }
 import ./cone { HalfAngle, Tilt }
 import ./design { Contact, Face }
+import ./ties
 import ./touch { Lead }
 
 // A tilt is ruled out once it can't be lower by this many millimeters, which is 0.1 nm.
@@ -48,7 +49,7 @@ pub fn worst_tilt(half_angle: HalfAngle, contact: Contact, leads: [Lead], start:
   // Each lead has to beat the best so far, which rules out most of them in a few cuts.
   var best = Estimate { tilt: start, margin: lowest + headroom }
   for index, lead in leads {
-    to_beat = best.margin - touch.noise
+    to_beat = best.margin - ties.picometer  // so that noise can't favor a later lead
     first = Estimate { tilt: start, margin: min(margins[index], to_beat) }
     found = search_cone(half_angle, contact, lead, first)
     if found.margin < to_beat {

@@ -1,7 +1,8 @@
 // Places the tilted plug in the socket's frame, stopped at its first touch, for the views to draw.
 import vectors { Vec3, vec3 }
 import extra/space { Bounds }
-import ./design { Design, Millimeters }
+import ./design { Design }
+import ./ties
 import ./touch { Depth, Reading }
 
 // A tip, or a corner of the shield.
@@ -18,9 +19,6 @@ pub data Scene {
   plug_axis: (Vec3<F64>, Vec3<F64>),
 }
 
-// A refined tilt is often one where two corners land together, but rounding can part them by this.
-const together: Millimeters = 0.000001
-
 pub fn of(plug: Design, reading: Reading) -> Scene {
   turn = touch.rotation(touch.lean_vector(reading.tilt))
   stop = min(reading.shield, reading.tips[reading.first_contact()])
@@ -35,7 +33,10 @@ pub fn of(plug: Design, reading: Reading) -> Scene {
     depth = touch.depth_of(turn, corner, plug.shield.face)
     pin = pin_at(turn, corner, back, stop, depth)
     corners.push(pin)
-    if depth - reading.shield <= together { shield_touches.push(pin.landing) }
+
+    // A refined tilt is often one where two corners land together. It's only found approximately,
+    // so they needn't tie to the picometer, and any corner that's close to the first is marked.
+    if ties.are_close(depth, reading.shield) { shield_touches.push(pin.landing) }
   }
 
   var contacts = List<Pin>()

@@ -5,11 +5,7 @@ import extra/dual { Elementary }
 import extra/space { Quat }
 import ./cone { Tilt }
 import ./design { Contact, Design, Face, Millimeters, Name, Shield }
-
-pub const nanometer: Millimeters = 0.000001
-
-// Depths that are closer than this picometer before rounding differ only by the noise of floats.
-pub const noise = 1e-9
+import ./ties { Arrival, nanometer }
 
 // How far the plug's origin has moved along the guide's axis.
 pub type Depth = Millimeters where -10_000_000_000 <= it <= 10_000_000_000
@@ -61,9 +57,6 @@ pub fn depth_of(turn: Quat<F64>, point: Vec3<F64>, face: Face) -> Depth {
   design.to_nanometer(travel(turn, point, face))
 }
 
-// A depth with no rounding, and how far off the floats that it was worked out in may have left it.
-pub data Arrival { depth: F64, error: F64 }
-
 pub fn arrival(turn: Quat<F64>, point: Vec3<F64>, face: Face) -> Arrival {
   reach = point.length() * (1.0 + face.slope_x.abs() + face.slope_y.abs())
   error = F64.epsilon() * (2.0 * face.z.abs() + 8.0 * reach)
@@ -76,54 +69,64 @@ pub fn shield_arrival(turn: Quat<F64>, shield: Shield) -> Arrival {
   arrival(turn, first, shield.face)
 }
 
-pub type Timing = early | tied | late
-
-// Returns how a contact does, before any rounding, if it has to touch `gap` after `lead`.
-pub fn timing(turn: Quat<F64>, contact: Contact, lead: Arrival, gap: F64 = 0.0) -> Timing {
-  tip = arrival(turn, contact.tip, contact.face)
-  excess = tip.depth - lead.depth - gap
-
-  // Floats can't resolve a picometer in a huge plug, and that mustn't fail a tie.
-  allowed = max(noise, tip.error + lead.error)
-  if excess < -allowed { :early } else if excess <= allowed { :tied } else { :late }
+pub fn tip_arrival(turn: Quat<F64>, contact: Contact) -> Arrival {
+  arrival(turn, contact.tip, contact.face)
 }
 
-// Returns the depths that margins are judged by. Rounding never hides a signal tip that's early.
-pub fn measure(plug: Design, tilt: Tilt) -> Reading {
+// What a reading is taken to judge. For either, a tip that ties with the shield gets its depth.
+//
+// For margins, a signal tip that's early by too little to show also gets a nanometer less. A lag
+// mustn't start from that depth, or the nanometer would change the tip's own lag and the lags of
+// all that wait for it. A lag is settled against its own gap instead.
+pub type Purpose = margins | lags
+
+// Returns each part's depth at one tilt, with the tips' near ties with the shield settled.
+pub fn measure(plug: Design, tilt: Tilt, purpose: Purpose = :margins) -> Reading {
   claim identical(result.tilt, tilt) and result.tips.size == plug.contacts.size
   claim result.shield == rounded(plug, tilt).shield
 
-  // An early signal tip that rounds to the shield's depth gets a nanometer less. No other moves.
+  // A tip keeps its rounded depth, unless that parts a tie or hides a signal tip's early margin.
   claim every index, contact in plug.contacts {
     own = rounded(plug, tilt).tips[index]
     turn = rotation(lean_vector(tilt))
+    timing = ties.timing(tip_arrival(turn, contact), shield_arrival(turn, plug.shield))
+    is_parted = (own - result.shield).abs() == nanometer and timing is :tied
     is_hidden = own == result.shield
+      and purpose is :margins
       and design.is_signal_tip(plug, contact)
-      and timing(turn, contact, shield_arrival(turn, plug.shield)) is :early
-    result.tips[index] == if is_hidden { own - nanometer } else { own }
+      and timing is :early
+    result.tips[index]
+      == if is_parted { result.shield } else if is_hidden { own - nanometer } else { own }
   }
 
   var reading = rounded(plug, tilt)
-  if not reading.tips.has(reading.shield) { return reading }
+  if not reading.tips.any(tip => ties.are_close(tip, reading.shield)) { return reading }
 
   turn = rotation(lean_vector(tilt))
   shield = shield_arrival(turn, plug.shield)
   for index, contact in plug.contacts {
-    looks_tied = reading.tips[index] == reading.shield and plug.is_signal(contact)
-    if looks_tied and timing(turn, contact, shield) is :early { reading.tips[index] -= nanometer }
+    depth = reading.tips[index]
+
+    // Settling could only lower a tip that looks tied, and that's just done to show its margin.
+    has_margin = purpose is :margins and plug.is_signal(contact)
+    if depth == reading.shield and not has_margin { continue }
+
+    if ties.are_close(depth, reading.shield) {
+      timing = ties.timing(tip_arrival(turn, contact), shield)
+      reading.tips[index] = ties.settled(depth, reading.shield, timing)
+    }
   }
 
   reading
 }
 
 // Returns each part's depth, rounded to the nanometer.
-pub fn rounded(plug: Design, tilt: Tilt) -> Reading {
+fn rounded(plug: Design, tilt: Tilt) -> Reading {
   claim identical(result.tilt, tilt) and result.tips.size == plug.contacts.size
 
   // Each tip is measured against its own face, and the shield by its earliest corner.
   claim every index, contact in plug.contacts {
-    result.tips[index]
-      == tip_depth(rotation(lean_vector(tilt)), contact, plug.shield, result.shield)
+    result.tips[index] == depth_of(rotation(lean_vector(tilt)), contact.tip, contact.face)
   }
 
   claim every corner in plug.shield.corners {
@@ -139,27 +142,8 @@ pub fn rounded(plug: Design, tilt: Tilt) -> Reading {
   // A straight edge meets a plane at one of its ends first, so only the corners need trying.
   shield = plug.shield.corners.map(corner => depth_of(turn, corner, plug.shield.face)).min()
     else panic("a shield has a corner")
-  tips = plug.contacts.map(contact => tip_depth(turn, contact, plug.shield, shield))
+  tips = plug.contacts.map(contact => depth_of(turn, contact.tip, contact.face))
   Reading { tilt, shield, tips }
-}
-
-// If a tie is halfway between two nanometers, noise can round the tip one way and the shield the
-// other. The tip then gets the shield's depth.
-fn tip_depth(turn: Quat<F64>, contact: Contact, shield: Shield, shield_depth: Depth) -> Depth {
-  // A tip keeps its own depth, unless it's a nanometer from the shield's and ties with it.
-  spec own = depth_of(turn, contact.tip, contact.face)
-  claim result == own
-    or (result == shield_depth
-      and (own - result).abs() == nanometer
-      and ties(turn, contact, shield))
-
-  depth = depth_of(turn, contact.tip, contact.face)
-  is_parted = (depth - shield_depth).abs() == nanometer and ties(turn, contact, shield)
-  if is_parted { shield_depth } else { depth }
-}
-
-fn ties(turn: Quat<F64>, contact: Contact, shield: Shield) -> Bool {
-  timing(turn, contact, shield_arrival(turn, shield)) is :tied
 }
 
 // Returns how much deeper one contact touches than the shield. It's negative if the tip is first.
