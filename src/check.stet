@@ -13,6 +13,7 @@ pub type Check {
   pub readonly lags: OrderSweep?,  // none if the plug has no order
 }
   claim identical(@worst, @margins.worst())
+  claim if @lags is some(lags) { identical(lags.waits.plug, @plug) }
 
 pub fn run(plug: Design, rings: Rings, steps: Steps, spacing: Spacing? = none) -> Check {
   claim identical(result.plug, plug) and identical(result.signals, plug.signals())

@@ -15,8 +15,9 @@ fn staged_plug(order: List<Stage>, tips: [(Size, F64)]) -> Design {
 }
 
 fn described(plug: Design) -> List<Text> {
-  measure(plug, straight)
-    .map(lag => "{plug.contacts[lag.contact].name} {lag.length.text()} {lag.waits_for(plug)}")
+  waits = Waits.new(plug)
+  measure(waits, straight)
+    .map(lag => "{plug.contacts[lag.contact].name} {lag.length.text()} {lag.waits_for(waits)}")
 }
 
 test "a stage is made by its last contact, or by its first if any will do" {
@@ -43,13 +44,15 @@ test "a tie goes to the shield, then the earliest stage, then the first listed" 
 
   // The last is later, but by less than rounding can show.
   plug = staged_plug(order, [(2, 9.0), (1, depth), (0, depth), (0, depth + 2e-7)])
-  expect measure(plug, straight)[0].waits_for(plug) == name
+  waits = Waits.new(plug)
+  expect measure(waits, straight)[0].waits_for(waits) == name
 }
 
 test "a tie that rounding has parted still goes to the first listed" {
   order: List<Stage> = [Stage { name: "ground" }, Stage { name: "data" }]
   plug = staged_plug(order, [(1, 9.0), (0, 6.0000005 - 1e-13), (0, 6.0000005 + 1e-13)])
-  expect measure(plug, straight)[0].waits_for(plug) == "P2"
+  waits = Waits.new(plug)
+  expect measure(waits, straight)[0].waits_for(waits) == "P2"
 }
 
 test "one nanometer decides whether a contact is early" {
@@ -59,14 +62,15 @@ test "one nanometer decides whether a contact is early" {
     ((6.0, 6.25), false),
     ((6.000000505, 6.250000495), true),  // This is too far from a tie to be noise.
   )
-  lag = measure(staged_plug(order, [(0, depths.0), (1, depths.1)]), straight)[1]
+  plug = staged_plug(order, [(0, depths.0), (1, depths.1)])
+  lag = measure(Waits.new(plug), straight)[1]
   expect lag.is_early() == is_early
 }
 
 test "lags match the model's" (small: SmallOrderedPlug, drawn: SmallTilt) {
   plug = small.design()
   tilt = drawn.tilt()
-  lags = measure(plug, tilt)
+  lags = measure(Waits.new(plug), tilt)
   expected = plug.contacts.filter_map(contact => model_lag(plug, tilt, contact))
   expect lags.size == expected.size
   for index, lag in lags {
@@ -82,7 +86,7 @@ test "a lag that equals its gap has no slack, at any tilt and however its depths
 ) {
   var plug = small.design()
   tilt = drawn.tilt()
-  index = waiting(plug)[0]
+  index = Waits.new(plug).waiting[0]
   contact = copy plug.contacts[index]
   plug.order[contact.stage].gap = Millimeters.units(Int(nanometers))
 
@@ -92,7 +96,7 @@ test "a lag that equals its gap has no slack, at any tilt and however its depths
   moved = plug.contacts[index]
   move_socket(edit plug, 2.0 + F64(each(0..20)) * 1e-7 - model_depth(tilt, moved.tip, moved.face))
 
-  expect measure(plug, tilt)[0].slack() == 0
+  expect measure(Waits.new(plug), tilt)[0].slack() == 0
 }
 
 test "a contact is early exactly when it's over a picometer short, however its depths round" (
@@ -102,8 +106,9 @@ test "a contact is early exactly when it's over a picometer short, however its d
 ) {
   var plug = small.design()
   tilt = drawn.tilt()
-  at = Int(choice) % waiting(plug).size
-  index = waiting(plug)[at]
+  waiting = Waits.new(plug).waiting
+  at = Int(choice) % waiting.size
+  index = waiting[at]
   contact = copy plug.contacts[index]
   gap = F64(plug.order[contact.stage].gap)
   shortfall = each(plugs.near_misses)
@@ -111,7 +116,7 @@ test "a contact is early exactly when it's over a picometer short, however its d
   plug.contacts[index].face.z += gap - shortfall - before
   move_socket(edit plug, F64(each(0..10)) * 1e-7)
 
-  found = measure(plug, tilt)[at]
+  found = measure(Waits.new(plug), tilt)[at]
   expect found.is_early() == (shortfall > 1e-9) and found.slack().abs() <= ties.nanometer
 }
 
@@ -122,4 +127,14 @@ test "a tip that's only just ahead of the shield changes no lag that isn't tied 
   ]
   expect described(staged_plug(order, [(0, 4.9999997), (1, 5.9999997)]))
     == ["P1 0.000000 Shield", "P2 1.000000 P1"]
+}
+
+test "a stage that's exactly level with the shield sets how wide a tie is" {
+  // The tip is 1.5 pm early, which is within the floats' error for a point that's a kilometer out.
+  order: List<Stage> = [Stage { name: "earth", is_signal: false }, Stage { name: "data" }]
+  var plug = staged_plug(order, [(0, 5.0), (1, 5.0 - 1.5e-9)])
+  is_shield_far = each(true, false)
+  if is_shield_far { plug.shield.corners[0].x = 1e6 } else { plug.contacts[0].tip.x = 1e6 }
+
+  expect measure(Waits.new(plug), straight)[0].is_early() == is_shield_far
 }

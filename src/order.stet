@@ -4,8 +4,10 @@ import ./design { Design }
 import ./lag { Lag }
 import ./refine
 import ./sweep { Sweep }
+import ./waits { Waits }
 
 pub type OrderSweep {
+  pub readonly waits: Waits,
   pub readonly out_of_order: List<Bool>,  // for each sample, whether a contact is early there
   pub readonly refined: List<Tilt>,       // the other tilts that were checked
   pub readonly worst: List<Lag>,          // one for each contact that waits for anything
@@ -22,29 +24,31 @@ spec fn is_no_higher(worst: [Lag], lags: [Lag]) -> Bool {
 // Checks every tilt that the margins were, and then searches for each contact's worst.
 pub fn run(plug: Design, margins: Sweep) -> OrderSweep {
   proved require identical(margins.grid.half_angle, plug.half_angle)
+  claim identical(result.waits.plug, plug)
 
   // A sample is out of order exactly when a contact is early there.
   claim result.out_of_order.size == margins.sampled.size
   claim every index, sample in margins.sampled {
-    result.out_of_order[index] == any found in lag.measure(plug, sample.tilt) { found.is_early() }
+    result.out_of_order[index]
+      == any found in lag.measure(result.waits, sample.tilt) { found.is_early() }
   }
 
   // No contact has a lower lag than its worst, at any tilt that was checked.
   claim every sample in margins.sampled {
-    is_no_higher(result.worst, lag.measure(plug, sample.tilt))
+    is_no_higher(result.worst, lag.measure(result.waits, sample.tilt))
   }
 
-  claim every tilt in result.refined { is_no_higher(result.worst, lag.measure(plug, tilt)) }
+  claim every tilt in result.refined { is_no_higher(result.worst, lag.measure(result.waits, tilt)) }
 
   // Each worst lag is that contact's own, at its tilt.
-  claim result.worst.size == lag.waiting(plug).size
-  claim every index, found in result.worst { found.contact == lag.waiting(plug)[index] }
+  claim result.worst.size == result.waits.waiting.size
+  claim every index, found in result.worst { found.contact == result.waits.waiting[index] }
   claim every found in result.worst {
     found.gap == plug.order[plug.contacts[found.contact].stage].gap
   }
 
   claim every index, found in result.worst {
-    if lag.measure(plug, found.tilt) returns own {
+    if lag.measure(result.waits, found.tilt) returns own {
       index < own.size and identical(found, own[index])
     }
   }
@@ -53,31 +57,46 @@ pub fn run(plug: Design, margins: Sweep) -> OrderSweep {
   claim every tilt in result.refined { tilt.is_inside(plug.half_angle) }
   claim every found in result.worst { found.tilt.is_inside(plug.half_angle) }
 
-  var worst = lag.measure(plug, margins.sampled[0].tilt), out_of_order = List<Bool>()
-  for sample in margins.sampled {
+  waits = Waits.new(plug)
+  var worst = lag.measure(waits, margins.sampled[0].tilt), out_of_order = List<Bool>()
+  for at, sample in margins.sampled {
+    invariant worst.size == waits.waiting.size
+    invariant every done in margins.sampled[..at] {
+      is_no_higher(worst, lag.measure(waits, done.tilt))
+    }
+
+    invariant every found in worst { found.tilt.is_inside(plug.half_angle) }
     invariant every index, found in worst {
-      if lag.measure(plug, found.tilt) returns own {
+      if lag.measure(waits, found.tilt) returns own {
         index < own.size and identical(found, own[index])
       }
     }
 
-    lags = lag.measure(plug, sample.tilt)
+    lags = lag.measure(waits, sample.tilt)
     out_of_order.push(lags.any(found => found.is_early()))
     keep_worst(edit worst, lags)
   }
 
-  refined = margins.refined.map(reading => reading.tilt) + worst.map(start => search(plug, start))
-  for tilt in refined {
+  refined = margins.refined.map(reading => reading.tilt) + worst.map(start => search(waits, start))
+  prove every tilt in refined { tilt.is_inside(plug.half_angle) }
+  for at, tilt in refined {
+    invariant worst.size == waits.waiting.size
+    invariant every sample in margins.sampled {
+      is_no_higher(worst, lag.measure(waits, sample.tilt))
+    }
+
+    invariant every done in refined[..at] { is_no_higher(worst, lag.measure(waits, done)) }
+    invariant every found in worst { found.tilt.is_inside(plug.half_angle) }
     invariant every index, found in worst {
-      if lag.measure(plug, found.tilt) returns own {
+      if lag.measure(waits, found.tilt) returns own {
         index < own.size and identical(found, own[index])
       }
     }
 
-    keep_worst(edit worst, lag.measure(plug, tilt))
+    keep_worst(edit worst, lag.measure(waits, tilt))
   }
 
-  OrderSweep { out_of_order, refined, worst }
+  OrderSweep { waits, out_of_order, refined, worst }
 }
 
 // Of equal lags, the one that was checked first is kept.
@@ -97,11 +116,11 @@ fn keep_worst(edit worst: List<Lag>, lags: [Lag]) {
 }
 
 // A lag is the lowest of a contact's margins over its leads.
-fn search(plug: Design, start: Lag) -> Tilt {
-  claim result.is_inside(plug.half_angle)
+fn search(waits: Waits, start: Lag) -> Tilt {
+  claim result.is_inside(waits.plug.half_angle)
 
-  contact = plug.contacts[start.contact]
-  refine.worst_tilt(plug.half_angle, contact, lag.leads(plug, contact), start.tilt)
+  contact = waits.plug.contacts[start.contact]
+  refine.worst_tilt(waits.plug.half_angle, contact, waits.leads_for(start.contact), start.tilt)
 }
 
 // Returns the worst lag that has the least slack. A tie goes to the contact that's listed first.
@@ -129,6 +148,6 @@ pub proof fn nothing_early_passes(plug: Design, margins: Sweep, tilt: Tilt) {
   claim if run(plug, margins) returns swept {
     is_checked = (any sample in margins.sampled { identical(sample.tilt, tilt) })
       or (any other in swept.refined { identical(other, tilt) })
-    if is_checked and swept.holds() { none_is_early(lag.measure(plug, tilt)) }
+    if is_checked and swept.holds() { none_is_early(lag.measure(swept.waits, tilt)) }
   }
 }

@@ -145,9 +145,7 @@ data Tangent {
 // The slope and the bend are those of the margin over the probe that's first here. At other tilts
 // another probe may be earlier, but that only raises the margin.
 fn tangent_at(contact: Contact, lead: Lead, lean: Vec2<F64>) -> Tangent {
-  plain_turn = touch.rotation(lean)
-  first = lead.probes.min_by(probe => touch.travel(plain_turn, probe.point, probe.face))
-    else panic("a lead has a probe")
+  first = lead.first_probe(touch.rotation(lean))
 
   [x, y] = Dual.variables([lean.x, lean.y])
   turn = touch.rotation(vec2(x, y))

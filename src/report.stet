@@ -8,6 +8,7 @@ import ./lag { Lag }
 import ./order { OrderSweep }
 import ./sweep { Sweep }
 import ./touch { Reading }
+import ./waits { Waits }
 
 // Returns the verdict, the table of margins for each contact, and any table of lags.
 pub fn summary(checked: Check) -> Text {
@@ -37,7 +38,7 @@ pub fn summary(checked: Check) -> Text {
   var text = "{heading}\n\n{contact_table(plug, swept)}"
   if checked.lags is some(lags) {
     text.add("\nSamples out of order: {lags.out_of_order.count(is_out => is_out)}\n")
-    text.add("\n{lag_table(checked.plug, lags)}")
+    text.add("\n{lag_table(lags)}")
   }
 
   text
@@ -146,23 +147,23 @@ fn contact_rows(plug: Design, swept: Sweep) -> List<List<Text>> {
   rows
 }
 
-fn lag_table(plug: Design, lags: OrderSweep) -> Text {
-  var rows = lags.worst.map(worst => lag_row(plug, worst))
+fn lag_table(lags: OrderSweep) -> Text {
+  var rows = lags.worst.map(worst => lag_row(lags.waits, worst))
   rows.insert(0, ["Contact", "Stage", "Waits for", "Worst lag", "Gap", "Lean", "Toward", "Result"])
   unicode.format_table(rows, List.filled(3, Align.left) + List.filled(4, Align.right))
 }
 
-fn lag_row(plug: Design, worst: Lag) -> List<Text> {
+fn lag_row(waits: Waits, worst: Lag) -> List<Text> {
   // A contact is marked EARLY exactly when its worst lag is less than its gap.
-  claim result.size == 8 and result[0] == plug.contacts[worst.contact].name
+  claim result.size == 8 and result[0] == waits.plug.contacts[worst.contact].name
   claim result[3] == worst.length.text() and result[4] == worst.gap.text()
   claim result[7] == if worst.length < worst.gap { "EARLY" } else { "ok" }
 
-  contact = plug.contacts[worst.contact]
+  contact = waits.plug.contacts[worst.contact]
   [
     contact.name,
-    plug.order[contact.stage].name,
-    worst.waits_for(plug),
+    waits.plug.order[contact.stage].name,
+    worst.waits_for(waits),
     worst.length.text(),
     worst.gap.text(),
     angle(worst.tilt.lean),

@@ -17,10 +17,14 @@ pub data Reading { tilt: Tilt, shield: Depth, tips: List<Depth> } where tips.siz
 pub data Probe { point: Vec3<F64>, face: Face }
 
 // Something that a contact has to follow. It's made when the first of its probes touches.
-pub data Lead { name: Name, probes: List<Probe> } where probes.size > 0
+pub data Lead {
+  name: Name,
+  probes: List<Probe>,
+  contacts: List<Int> = [],  // the position of each probe's contact, and empty for the shield
+} where probes.size > 0
 
 pub fn shield_lead(shield: Shield) -> Lead {
-  claim result.probes.size == shield.corners.size
+  claim result.probes.size == shield.corners.size and result.contacts.is_empty()
   claim every index, point in shield.corners {
     identical(result.probes[index], Probe { point, face: shield.face })
   }
@@ -57,13 +61,13 @@ pub fn depth_of(turn: Quat<F64>, point: Vec3<F64>, face: Face) -> Depth {
   design.to_nanometer(travel(turn, point, face))
 }
 
-pub fn arrival(turn: Quat<F64>, point: Vec3<F64>, face: Face) -> Arrival {
+fn arrival(turn: Quat<F64>, point: Vec3<F64>, face: Face) -> Arrival {
   reach = point.length() * (1.0 + face.slope_x.abs() + face.slope_y.abs())
   error = F64.epsilon() * (2.0 * face.z.abs() + 8.0 * reach)
   Arrival { depth: travel(turn, point, face), error }
 }
 
-pub fn shield_arrival(turn: Quat<F64>, shield: Shield) -> Arrival {
+fn shield_arrival(turn: Quat<F64>, shield: Shield) -> Arrival {
   first = shield.corners.min_by(corner => travel(turn, corner, shield.face))
     else panic("a shield has a corner")
   arrival(turn, first, shield.face)
@@ -71,6 +75,16 @@ pub fn shield_arrival(turn: Quat<F64>, shield: Shield) -> Arrival {
 
 pub fn tip_arrival(turn: Quat<F64>, contact: Contact) -> Arrival {
   arrival(turn, contact.tip, contact.face)
+}
+
+pub fn Lead.first_probe(self, turn: Quat<F64>) -> read Probe {
+  @probes.min_by(probe => travel(turn, probe.point, probe.face)) else panic("a lead has a probe")
+}
+
+// Returns the depth at which a lead is made, with no rounding.
+pub fn Lead.arrival(self, turn: Quat<F64>) -> Arrival {
+  first = @first_probe(turn)
+  arrival(turn, first.point, first.face)
 }
 
 // What a reading is taken to judge. For either, a tip that ties with the shield gets its depth.
@@ -100,24 +114,25 @@ pub fn measure(plug: Design, tilt: Tilt, purpose: Purpose = :margins) -> Reading
   }
 
   var reading = rounded(plug, tilt)
-  if not reading.tips.any(tip => ties.are_close(tip, reading.shield)) { return reading }
+  for_margins = purpose is :margins
+  if not reading.tips.any(tip => is_in_doubt(tip, reading.shield, for_margins)) { return reading }
 
   turn = rotation(lean_vector(tilt))
   shield = shield_arrival(turn, plug.shield)
   for index, contact in plug.contacts {
-    depth = reading.tips[index]
-
-    // Settling could only lower a tip that looks tied, and that's just done to show its margin.
-    has_margin = purpose is :margins and plug.is_signal(contact)
-    if depth == reading.shield and not has_margin { continue }
-
-    if ties.are_close(depth, reading.shield) {
+    if is_in_doubt(reading.tips[index], reading.shield, for_margins and plug.is_signal(contact)) {
       timing = ties.timing(tip_arrival(turn, contact), shield)
-      reading.tips[index] = ties.settled(depth, reading.shield, timing)
+      reading.tips[index] = ties.settled(reading.tips[index], reading.shield, timing)
     }
   }
 
   reading
+}
+
+// Whether a tip's depth has to be settled. One that looks tied could only be lowered, and that's
+// just done to show its margin.
+fn is_in_doubt(tip: Depth, shield: Depth, has_margin: Bool) -> Bool {
+  ties.are_close(tip, shield) and (has_margin or tip != shield)
 }
 
 // Returns each part's depth, rounded to the nanometer.

@@ -44,18 +44,19 @@ pub fn lags(checked: Check) -> Subject? {
     tilt = swept.tightest().tilt
     subject.verdict == report.verdict(checked)
       and identical(subject.reading, touch.measure(checked.plug, tilt))
-      and subject.parts == lag_rows(checked.plug, subject.reading, lag.measure(checked.plug, tilt))
+      and subject.parts == lag_rows(checked.plug, subject.reading, lag.measure(swept.waits, tilt))
   }
 
   plug = checked.plug
-  tightest = (try checked.lags).tightest()
+  swept = try checked.lags
+  tightest = swept.tightest()
   reading = touch.measure(plug, tightest.tilt)
   name = plug.contacts[tightest.contact].name
   Subject {
     verdict: report.verdict(checked),
     reading,
     finding: "{name} has a lag of {tightest.length.text()} mm and needs {tightest.gap.text()} mm",
-    parts: lag_rows(plug, reading, lag.measure(plug, tightest.tilt)),
+    parts: lag_rows(plug, reading, lag.measure(swept.waits, tightest.tilt)),
     key_kind: :lags,
   }
 }
