@@ -1,5 +1,5 @@
 // Runs every check on a design, and keeps what the report and the views need.
-import ./cone { Rings, Spacing, Steps }
+import ./cone { Grid }
 import ./design { Design }
 import ./order { OrderSweep }
 import ./sweep { Sweep }
@@ -15,16 +15,17 @@ pub type Check {
   claim identical(@worst, @margins.worst())
   claim if @lags is some(lags) { identical(lags.waits.plug, @plug) }
 
-pub fn run(plug: Design, rings: Rings, steps: Steps, spacing: Spacing? = none) -> Check {
+pub fn run(plug: Design, grid: Grid) -> Check {
+  proved require identical(grid.half_angle, plug.half_angle)
   claim identical(result.plug, plug) and identical(result.signals, plug.signals())
-  claim identical(result.margins, sweep.run(result.signals, rings, steps, spacing))
+  claim identical(result.margins, sweep.run(result.signals, grid))
 
   // An order is never skipped, and it's checked on the whole plug.
   claim (result.lags is none) == plug.order.is_empty()
   claim if result.lags is some(lags) { identical(lags, order.run(plug, result.margins)) }
 
   signals = plug.signals()
-  margins = sweep.run(signals, rings, steps, spacing)
+  margins = sweep.run(signals, grid)
   lags: OrderSweep? = if plug.order.is_empty() { none } else { order.run(plug, margins) }
   Check { plug, signals, margins, worst: margins.worst(), lags }
 }

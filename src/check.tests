@@ -1,18 +1,23 @@
 import vectors { vec3 }
+import ./cone { Rings, Steps }
 import ./design { Stage }
 import ./plugs { SmallOrderedPlug, SmallPlug, SmallPoint, flat_plug, model_lag, model_margin }
+
+pub fn run_on(plug: Design, rings: Rings, steps: Steps) -> Check {
+  run(plug, plugs.grid_of(plug, rings, steps))
+}
 
 // Twice the search's tolerance, and most of a nanometer.
 const shortfalls = [2e-7, 8e-7]
 
 fn fails_on_every_grid(plug: Design) -> Bool {
-  [(1, 4), (2, 5), (3, 16)].all(((rings, steps)) => not run(plug, rings, steps).passes())
+  [(1, 4), (2, 5), (3, 16)].all(((rings, steps)) => not run_on(plug, rings, steps).passes())
 }
 
 test "no grid passes a tip that leads the shield by more than the tolerance" (small: SmallPlug) {
   var plug = small.design()
   plug.contacts.truncate(1)
-  tilt = run(plug, 4, 9).margins.refined[0].tilt
+  tilt = run_on(plug, 4, 9).margins.refined[0].tilt
   margin = model_margin(plug, tilt, plug.contacts[0])
   plug.contacts[0].face.z -= margin + each(shortfalls)
   expect fails_on_every_grid(plug)
@@ -24,7 +29,7 @@ test "no grid passes a contact that's short of its gap by more than the toleranc
   // Each stage is set well behind the one before, and then the last contact is brought forward.
   var plug = small.design()
   for edit contact in plug.contacts { contact.face.z += 50.0 * F64(contact.stage + 1) }
-  worst = run(plug, 4, 9).lags?.worst.last() else panic("it has an order")
+  worst = run_on(plug, 4, 9).lags?.worst.last() else panic("it has an order")
   lag = model_lag(plug, worst.tilt, plug.contacts[worst.contact]) else panic("it waits")
   plug.contacts[worst.contact].face.z -= lag - F64(worst.gap) + each(shortfalls)
   expect fails_on_every_grid(plug)
@@ -46,7 +51,7 @@ test "every grid passes a design that only ties, at its worst tilt" (
   }
 
   (rings, steps) = each((1, 4), (2, 5), (3, 16))
-  expect run(plug, rings, steps).passes()
+  expect run_on(plug, rings, steps).passes()
 }
 
 test "a tie passes in a plug so huge that floats can't resolve a picometer" (
@@ -60,6 +65,6 @@ test "a tie passes in a plug so huge that floats can't resolve a picometer" (
   plug.contacts[0].face = design.Face { name: "pad", z: -231.31, slope_x: 777.7 }
   if has_order { plug.order = [Stage { name: "data" }] }
 
-  checked = run(plug, 1, 4)
+  checked = run_on(plug, 1, 4)
   expect checked.passes() and checked.worst.margin() == 0
 }

@@ -28,6 +28,11 @@ pub fn Tilt.is_inside(self, half_angle: F64) -> Bool { 0.0 <= @lean <= half_angl
 pub data Grid { half_angle: HalfAngle, rings: Rings, steps: Steps, spacing: Spacing? = none }
   where spacing is not some(degrees) or ring_count(half_angle, degrees) == rings
 
+// Returns a grid with as many rings as a spacing gives, or none if that's too many.
+pub fn Grid.spaced(half_angle: HalfAngle, spacing: Spacing, steps: Steps) -> Grid? {
+  Grid { half_angle, rings: try ring_count(half_angle, spacing), steps, spacing }
+}
+
 pub data Sample { ring: Int, step: Int, tilt: Tilt }
 
 spec fn Grid.is_at(self, sample: Sample, ring: Int, step: Int, lean: F64) -> Bool {

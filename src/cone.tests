@@ -22,13 +22,9 @@ test "rounding doesn't move the last ring off the cone's edge" {
   expect samples.last_items(5).all(sample => sample.tilt.lean == grid.half_angle)
 }
 
-fn spaced(half_angle: HalfAngle, spacing: Spacing) -> Grid? {
-  Grid { half_angle, rings: try ring_count(half_angle, spacing), steps: 4, spacing }
-}
-
 // Returns the lean of each ring from ring 1, or none if the spacing is refused.
 fn spaced_leans(half_angle: HalfAngle, spacing: Spacing) -> List<F64>? {
-  samples = (try spaced(half_angle, spacing)).samples()
+  samples = (try Grid.spaced(half_angle, spacing, 4)).samples()
   samples[1..].filter(sample => sample.step == 0).map(sample => sample.tilt.lean)
 }
 
@@ -78,7 +74,7 @@ test "a lean is the same float, whichever grid has it" (edge: Thousandths, spaci
   leans = spaced_leans(half_angle, degrees(spacing)) else return
   for index, lean in leans {
     thousandths = min((index + 1) * spacing, edge)
-    expect spaced(half_angle, degrees(thousandths))?.lean_of(1) == lean
+    expect Grid.spaced(half_angle, degrees(thousandths), 4)?.lean_of(1) == lean
 
     // This is the coarsest even grid that has a ring there.
     apart = thousandths.gcd(edge)

@@ -6,7 +6,7 @@ import cli
 import io
 import system
 import ./check { Check }
-import ./cone { HalfAngle, Rings, Spacing, Steps }
+import ./cone { Grid, HalfAngle, Rings, Spacing, Steps }
 import ./design { Design }
 import ./report
 import ./sheet
@@ -123,9 +123,11 @@ fn is_out_of_reach(file: Path) -> Bool {
   false
 }
 
-fn rings_for(options: Options, half_angle: HalfAngle) -> Rings {
-  spacing = options.spacing else return (options.rings else default_rings)
-  cone.ring_count(half_angle, spacing) else fail Failure.bad_input(
+fn grid_for(options: Options, half_angle: HalfAngle) -> Grid {
+  spacing = options.spacing
+    else return Grid { half_angle, rings: options.rings else default_rings, steps: options.steps }
+
+  Grid.spaced(half_angle, spacing, options.steps) else fail Failure.bad_input(
     "--spacing would give more than {cone.max_rings} rings in this cone"
   )
 }
@@ -134,11 +136,13 @@ fn rings_for(options: Options, half_angle: HalfAngle) -> Rings {
 fn run(options: Options) -> Bool {
   // The verdict, the views and the report all come from one check of the design that was read.
   claim check.run.calls.size <= 1
-  claim before check.run(plug, rings, steps, spacing) {
-    identical(spacing, options.spacing)
-      and (spacing is not none or rings == (options.rings else 12))
-      and (spacing is not some(degrees) or cone.ring_count(plug.half_angle, degrees) == rings)
-      and steps == options.steps
+  claim before check.run(plug, grid) {
+    identical(grid.half_angle, plug.half_angle)
+      and identical(grid.spacing, options.spacing)
+      and (grid.spacing is not none or grid.rings == (options.rings else 12))
+      and (grid.spacing is not some(degrees)
+        or cone.ring_count(plug.half_angle, degrees) == grid.rings)
+      and grid.steps == options.steps
       and last design.parse returned parsed
       and identical(plug, parsed)
   }
@@ -163,8 +167,7 @@ fn run(options: Options) -> Bool {
     fail Failure.bad_input("{options.design.text()}: {e.message}")
   }
 
-  rings = rings_for(options, plug.half_angle)
-  checked = check.run(plug, rings, options.steps, options.spacing)
+  checked = check.run(plug, grid_for(options, plug.half_angle))
   folder: Path = if options.out is some(out) { out.path() } else { "views" }
   save_views(checked, folder, options.design.path()) catch io.Error(e) {
     fail Failure.write_failed("the views weren't saved: {e}")

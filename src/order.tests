@@ -5,7 +5,7 @@ import ./design { Needs, Stage }
 import ./plugs { SmallOrderedPlug, flat_plug, model_lag, rounding_allowance }
 
 fn swept(plug: Design, rings: Rings, steps: Steps) -> OrderSweep {
-  run(plug, sweep.run(plug.signals(), rings, steps))
+  run(plug, sweep.run_on(plug.signals(), rings, steps))
 }
 
 // Returns a design whose shield is far ahead, and whose last tip waits for all or any of the
@@ -51,7 +51,7 @@ test "the tightest contact has the least lag beyond its gap, and is the first in
 
 test "a sample is out of order when the model has a contact early" (small: SmallOrderedPlug) {
   plug = small.design()
-  margins = sweep.run(plug.signals(), 2, 6)
+  margins = sweep.run_on(plug.signals(), 2, 6)
   checked = run(plug, margins)
   for index, sample in margins.samples {
     slacks = plug.contacts.filter_map(contact => {
@@ -77,7 +77,7 @@ fn expect_lowest(plug: Design, worst: Lag, tilts: [Tilt]) {
 
 test "no tilt of a finer grid has a worse lag than what's reported" (small: SmallOrderedPlug) {
   plug = small.design()
-  finer = cone.Grid { half_angle: plug.half_angle, rings: 7, steps: 61 }
+  finer = plugs.grid_of(plug, 7, 61)
   tilts = finer.samples().map(sample => sample.tilt)
   for worst in swept(plug, 1, 4).worst { expect_lowest(plug, worst, tilts) }
 }

@@ -1,7 +1,7 @@
 // Designs for the tests to share, and a plain model of their geometry.
 import random
 import vectors { Vec3, vec3 }
-import ./cone { HalfAngle, Tilt }
+import ./cone { Grid, HalfAngle, Rings, Steps, Tilt }
 import ./design { Contact, Design, Face, Millimeters, Needs, Shield, Stage }
 
 pub fn flat_face(z: F64) -> Face { Face { name: "flat", z } }
@@ -15,6 +15,11 @@ pub fn flat_plug(half_angle: HalfAngle, corners: List<Vec3<F64>>, tips: List<Vec
 
   shield = Shield { name: "Shield", face: flat_face(5.0), corners, is_open: false }
   Design { name: "Plug", half_angle, shield, contacts }
+}
+
+// Returns evenly spread rings in a design's cone.
+pub fn grid_of(plug: Design, rings: Rings, steps: Steps) -> Grid {
+  Grid { half_angle: plug.half_angle, rings, steps }
 }
 
 // Returns a design with a long, thin shield that isn't quite flat, so its valleys are narrow.

@@ -19,7 +19,7 @@ fn four_tips() -> Design {
 
 test "each contact is judged at its own worst tilt, and a tie is ok" {
   plug = four_tips()
-  expect summary(check.run(plug, 1, 4)) == """
+  expect summary(check.run_on(plug, 1, 4)) == """
     Plug: FAIL, P2 touches before Shield
 
     Cone          30° half-angle, in 1 ring of 4 steps
@@ -41,7 +41,7 @@ test "each contact is judged at its own worst tilt, and a tie is ok" {
 
 test "each sample is listed with its own first tip and mark" {
   plug = four_tips()
-  expect sample_table(check.run(plug, 1, 4)) == """
+  expect sample_table(check.run_on(plug, 1, 4)) == """
     Ring  Step    Lean   Toward     Margin  First tip  Result
        0     0   0.000    0.000   0.000000  P1         ok
        1     0  30.000    0.000  -0.367949  P3         FAIL
@@ -56,7 +56,7 @@ test "a refined tilt that's no worse than a sample isn't reported as the worst" 
   // Both tips reach -0.5 mm, the first between samples and the second at one.
   tips = [vec3(0.6, 0.8, 0.0), vec3(-1.0, 0.0, 0.0)]
   plug = flat_plug(30.0, [vec3(0.0, 0.0, 0.0)], tips)
-  expect summary(check.run(plug, 1, 4)).lines()[4..7] == [
+  expect summary(check.run_on(plug, 1, 4)).lines()[4..7] == [
     "Worst sample  -0.500000 mm, for P2 at 30.000° toward 0.000°",
     "Refined       -0.500000 mm, for P1 at 30.000° toward 233.130°",
     "Worst margin  -0.500000 mm, for P2 at 30.000° toward 0.000°",
@@ -70,7 +70,7 @@ test "one nanometer decides the verdict and the contact's mark" {
     (-0.000001, "Plug: PASS, Shield touches first\n", "  ok\n"),
   )
   plug = flat_plug(0.0, [vec3(0.0, 0.0, 0.0)], [vec3(1.0, 0.0, -1.0), vec3(2.0, 0.0, z)])
-  printed = summary(check.run(plug, 1, 4))
+  printed = summary(check.run_on(plug, 1, 4))
   expect printed.starts_with(heading) and printed.ends_with(result)
 }
 
@@ -86,8 +86,8 @@ test "a contact that isn't a signal tip changes no margin, count or mark" {
   earth = design.Contact { name: "PE", face: plug.shield.face, tip: vec3(0.0, 0.0, 9.0) }
   plug.contacts.insert(each(0, 2, 4), earth)
 
-  checked = check.run(plug, 1, 4)
-  plain = check.run(four_tips(), 1, 4)
+  checked = check.run_on(plug, 1, 4)
+  plain = check.run_on(four_tips(), 1, 4)
   expect summary(checked).starts_with(summary(plain))
   for index, line in sample_table(plain).lines() {
     expect sample_table(checked).lines()[index].starts_with(line)
@@ -102,7 +102,7 @@ test "with an order, a tie with the shield is just in order, and an early tip ke
   )
   var plug = flat_plug(0.0, [vec3(0.0, 0.0, 0.0)], [vec3(1.0, 0.0, -1.0), vec3(2.0, 0.0, z)])
   plug.order = [Stage { name: "data" }]
-  printed = summary(check.run(plug, 1, 4))
+  printed = summary(check.run_on(plug, 1, 4))
   expect printed.starts_with(heading) and printed.ends_with(result)
 }
 
@@ -121,7 +121,7 @@ test "the report warns exactly when a slide would change some part's depth" (
   straight = Tilt { lean: 0.0, toward: 0.0 }
   slide_matters = faces.any(face => plugs.model_depth(straight, vec3(1.0, 2.0, 0.0), face) != 5.0)
   warning = "A face slopes, so a roll or a sideways slide could cost margin. Neither is checked."
-  printed = summary(check.run(plug, 1, 4))
+  printed = summary(check.run_on(plug, 1, 4))
   expect printed.lines()[7].starts_with("Shield touches at a depth")
   expect printed.lines()[8] == if slide_matters { warning } else { "" }
 }

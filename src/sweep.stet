@@ -1,5 +1,5 @@
 // Measures a design over its whole cone, and finds the worst tilt.
-import ./cone { Grid, Rings, Sample, Spacing, Steps, Tilt }
+import ./cone { Grid, Sample, Tilt }
 import ./design { Design }
 import ./refine
 import ./touch { Lead, Reading }
@@ -18,9 +18,11 @@ pub type Sweep {
   claim every reading in @sampled { 0.0 <= reading.tilt.lean <= @grid.half_angle }
   claim every reading in @refined { 0.0 <= reading.tilt.lean <= @grid.half_angle }
 
-pub fn run(plug: Design, rings: Rings, steps: Steps, spacing: Spacing? = none) -> Sweep {
+pub fn run(plug: Design, grid: Grid) -> Sweep {
+  proved require identical(grid.half_angle, plug.half_angle)
+
   // The design's own cone is swept, and each reading has the design's depths at its sample's tilt.
-  claim identical(result.grid, Grid { half_angle: plug.half_angle, rings, steps, spacing })
+  claim identical(result.grid, grid)
   claim identical(result.samples, result.grid.samples())
   claim every index, sample in result.samples { identical(result.sampled[index].tilt, sample.tilt) }
   claim every index, sample in result.samples {
@@ -37,7 +39,6 @@ pub fn run(plug: Design, rings: Rings, steps: Steps, spacing: Spacing? = none) -
     identical(reading, refine_contact(plug, index, result.sampled))
   }
 
-  grid = Grid { half_angle: plug.half_angle, rings, steps, spacing }
   samples = grid.samples()
   sampled = samples.map(sample => touch.measure(plug, sample.tilt))
 

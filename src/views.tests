@@ -35,7 +35,7 @@ test "each view marks the touch points where they belong" {
 fn near_tie(is_side: Bool) -> Sheet {
   tips = [vec3(1.0, 0.0, 0.000001), vec3(2.0, 0.0, 0.0), vec3(3.0, 0.0, -0.000001)]
   plug = flat_plug(0.0, [vec3(0.0, 0.0, 0.0)], tips)
-  subject = margins(check.run(plug, 1, 4))
+  subject = margins(check.run_on(plug, 1, 4))
   if is_side { side(plug, subject) } else { end(plug, subject) }
 }
 
@@ -63,7 +63,7 @@ test "a contact that isn't a signal tip is marked, with no margin and never in r
   var plug = flat_plug(0.0, [vec3(0.0, 0.0, 0.0)], [vec3(1.0, 0.0, 2.0), vec3(2.0, 0.0, 0.5)])
   plug.order = [Stage { name: "earth", is_signal: false }, Stage { name: "data" }]
   plug.contacts[1].stage = 1
-  subject = margins(check.run(plug, 1, 4))
+  subject = margins(check.run_on(plug, 1, 4))
   drawn = each(side(plug, subject), end(plug, subject))
   expect drawn.title == "Plug: FAIL, P2 touches before Shield"
   expect drawn.notes[0].ends_with("where the margin is -0.500000 mm.")
@@ -85,7 +85,7 @@ test "an order's views show the tightest contact's worst tilt, with what's early
   ]
   for index, stage in [0, 1, 1, 2] { plug.contacts[index].stage = stage }
 
-  checked = check.run(plug, 1, 4)
+  checked = check.run_on(plug, 1, 4)
   subject = lags(checked) else panic("it has an order")
   drawn = each(side(plug, subject), end(plug, subject))
   expect drawn.title == "Plug: FAIL, P3 is out of order" and drawn.key_kind == :lags
@@ -165,7 +165,7 @@ test "in any view, every red pin and ring is painted after all the others" (
   small: plugs.SmallOrderedPlug,
 ) {
   plug = small.design()
-  checked = check.run(plug, 1, 4)
+  checked = check.run_on(plug, 1, 4)
   for subject in [margins(checked), lags(checked) else panic("it has an order")] {
     reds = subject.parts.count(row => row.pen is :early)
     for drawn in [side(plug, subject), end(plug, subject)] {
