@@ -5,12 +5,12 @@
 import cli
 import io
 import system
-import ./check { Check }
+import ./check
 import ./cone { Grid, HalfAngle, Rings, Spacing, Steps }
-import ./design { Design }
+import ./design
 import ./report
+import ./saving
 import ./sheet
-import ./views { Subject }
 
 // Finds the worst tilt at which a plug's signal tip touches before its shield, or out of order.
 data Options {
@@ -34,76 +34,6 @@ type Failure = bad_input(Text) | write_failed(Text)
 // A sheet is saved just as it was laid out, and there's no other way to write a file.
 claim before io.save(_, contents) { last sheet.Sheet.svg returned svg and contents == svg.bytes }
 claim never uses files except [files.read, io.make_folders, io.lock, io.save, io.remove]
-
-fn save_views(checked: Check, folder: Path, design_file: Path) {
-  // The design is never replaced or removed.
-  claim before io.save(path, _) { io.is_same_file(path, design_file) returned false }
-  claim before io.remove(path, _) { is_design(path, design_file) returned false }
-  claim if checked.lags is not none { io.remove never called }
-
-  // The margins get both views, and so do the lags if there's an order.
-  claim before save_pair(plug, subject, _, _) {
-    identical(plug, checked.plug)
-      and (identical(subject, views.margins(checked))
-        or (views.lags(checked) is some(other) and identical(subject, other)))
-  }
-
-  claim if succeeds { save_pair(subject: views.margins(checked)) returned _ }
-  claim if succeeds and views.lags(checked) is some(shown) { save_pair(subject: shown) returned _ }
-  claim if succeeds {
-    io.save.calls.size == if checked.lags is none { 2 } else { 4 }
-  }
-
-  side: Path = "{folder}/side.svg"
-  end: Path = "{folder}/end.svg"
-  order_side: Path = "{folder}/order-side.svg"
-  order_end: Path = "{folder}/order-end.svg"
-  margins = views.margins(checked)
-  lags = views.lags(checked)
-
-  io.make_folders(folder)
-
-  // Runs take turns, so that their views can't mix. A disk that has no locks still gets its views.
-  _turn: io.Lock? = io.lock(folder) catch io.Error { reason: :unsupported, .. } { none }
-
-  spare_design(side, end, design_file)
-  if lags is none {
-    if not is_design(order_side, design_file) { io.remove(order_side) }
-    if not is_design(order_end, design_file) { io.remove(order_end) }
-  } else {
-    spare_design(order_side, order_end, design_file)
-  }
-
-  save_pair(checked.plug, margins, side, end)
-  if lags is some(subject) { save_pair(checked.plug, subject, order_side, order_end) }
-}
-
-fn spare_design(side: Path, end: Path, design_file: Path) {
-  if io.is_same_file(side, design_file) or io.is_same_file(end, design_file) {
-    fail Failure.bad_input("a view would overwrite the design, so choose another --out")
-  }
-}
-
-// A link that loops or leaves the folder can't be followed, so the design wasn't read through it.
-fn is_design(view: Path, design_file: Path) -> Bool {
-  claim if succeeds and not result {
-    io.is_same_file(view, design_file) returned false or io.is_same_file(view, design_file) failed _
-  }
-
-  io.is_same_file(view, design_file) catch io.Error { reason: :denied | :invalid, .. } { false }
-}
-
-fn save_pair(plug: Design, subject: Subject, side: Path, end: Path) {
-  // Both views are drawn of the one subject, and saved.
-  claim before views.side(_, shown) { identical(shown, subject) }
-  claim before views.end(_, shown) { identical(shown, subject) }
-  claim if succeeds {
-    views.side called and views.end called and io.save.calls.size == 2
-  }
-
-  io.save(side, views.side(plug, subject).svg())
-  io.save(end, views.end(plug, subject).svg())
-}
 
 const link_advice = "If it's behind a link that leaves the views' folder, name the design's real file or choose another --out"
 
@@ -147,7 +77,7 @@ fn run(options: Options) -> Bool {
       and identical(plug, parsed)
   }
 
-  claim before save_views(drawn, _, _) {
+  claim before saving.save_views(drawn, _, _) {
     last check.run returned checked and identical(drawn, checked)
   }
 
@@ -157,7 +87,9 @@ fn run(options: Options) -> Bool {
 
   // The file that every save and removal is checked against is the one that the user named.
   claim before io.save(path, _) { io.is_same_file(path, options.design.path()) returned false }
-  claim before io.remove(path, _) { is_design(path, options.design.path()) returned false }
+  claim before io.remove(path, _) {
+    saving.is_removable(path, options.design.path()) returned true
+  }
 
   // A run that's refused removes nothing.
   claim if fails Failure.bad_input(_) { io.remove never called }
@@ -169,8 +101,12 @@ fn run(options: Options) -> Bool {
 
   checked = check.run(plug, grid_for(options, plug.half_angle))
   folder: Path = if options.out is some(out) { out.path() } else { "views" }
-  save_views(checked, folder, options.design.path()) catch io.Error(e) {
-    fail Failure.write_failed("the views weren't saved: {e}")
+  saving.save_views(checked, folder, options.design.path()) catch failure {
+    match failure {
+      saving.WouldReplaceDesign(_) =>
+        fail Failure.bad_input("a view would overwrite the design, so choose another --out")
+      io.Error(e) => fail Failure.write_failed("the views weren't saved: {e}")
+    }
   }
 
   io.with_stdout(print => {

@@ -37,6 +37,13 @@ expect_exit 0 "$PROGRAM" boxed.json
 [ ! -L views/order-end.svg ]
 cmp notched.json "$examples/notched.json"
 
+# A view can't be saved through a link that loops, and the run stops before it removes anything.
+mkdir looped
+ln -s side.svg looped/side.svg
+echo old > looped/order-end.svg
+expect_exit 3 "$PROGRAM" boxed.json --out looped
+expect_text looped/order-end.svg old
+
 # The design is left even if it's named through such a link.
 cp boxed.json views/real.json
 ln -s real.json views/order-end.svg
