@@ -31,7 +31,7 @@ pub fn run(plug: Design, grid: Grid) -> Check {
 }
 
 pub fn Check.passes(self) -> Bool {
-  claim result == (@margins.passes() and (if @lags is some(lags) { lags.holds() } else { true }))
+  claim result == (@margins.passes() and (if @lags is some(lags) { lags.passes() } else { true }))
 
-  not @worst.is_failing() and (@lags?.holds() else true)
+  not @worst.is_failing() and (@lags?.passes() else true)
 }

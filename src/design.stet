@@ -17,8 +17,8 @@ pub type Slope = F64 where -1e3 <= it <= 1e3, "must be from -1000 to 1000"
 // the ones that were judged.
 pub type Millimeters = Decimal(6)
 
-// With just this one caller, the conversion is inlined, which saves a fifth of a large sweep's
-// time.
+// Rounds a depth or a gap. Don't call `from_float` anywhere else: it's inlined while this is its
+// only caller, and that saves a fifth of a large sweep's time.
 pub fn to_nanometer(length: F64) -> Millimeters {
   Millimeters.from_float(length, :half_even)
     else panic("a design's ranges keep its depths in range")
@@ -35,7 +35,7 @@ pub data Contact {
   name: Name,
   face: Face,
   tip: Vec3<F64>,
-  stage: Size = 0,  // a position in the design's order, if it has one
+  stage: Size = 0,  // its stage's position in the mating order, if there is one
 }
 
 // A stage is made when all of its contacts have touched, or when any has.
@@ -57,7 +57,7 @@ pub data Design {
   half_angle: HalfAngle,
   shield: Shield,
   contacts: List<Contact>,
-  order: List<Stage> = [],  // earliest first, and empty if the design has none
+  order: List<Stage> = [],  // the mating order, earliest first, and empty if there is none
 } where contacts.size > 0
 
 // Every contact is a signal tip, unless its stage says otherwise.

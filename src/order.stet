@@ -136,18 +136,18 @@ pub fn OrderSweep.tightest(self) -> Lag {
   @worst.min_by(found => found.slack()) else panic("a signal tip waits for the shield")
 }
 
-pub fn OrderSweep.holds(self) -> Bool {
+pub fn OrderSweep.passes(self) -> Bool {
   claim result == none_is_early(@worst)
 
   not @tightest().is_early()
 }
 
-// The order never holds if a contact is early at a tilt that was checked.
+// The order never passes if a contact is early at a tilt that was checked.
 pub proof fn nothing_early_passes(plug: Design, margins: Sweep, tilt: Tilt) {
   require plug.order.size > 0 and identical(margins.grid.half_angle, plug.half_angle)
   claim if run(plug, margins) returns swept {
     is_checked = (any sample in margins.sampled { identical(sample.tilt, tilt) })
       or (any other in swept.refined { identical(other, tilt) })
-    if is_checked and swept.holds() { none_is_early(lag.measure(swept.waits, tilt)) }
+    if is_checked and swept.passes() { none_is_early(lag.measure(swept.waits, tilt)) }
   }
 }

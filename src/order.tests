@@ -20,7 +20,7 @@ fn ground_and_data(half_angle: HalfAngle, needs: Needs, tips: List<Vec3<F64>>) -
 test "a contact that's only early between samples breaks the order" {
   // The tips are 5 mm apart, in a direction that no sample leans in.
   checked = swept(ground_and_data(30.0, :all, [vec3(3.0, 4.0, 2.75), vec3(0.0, 0.0, 0.0)]), 1, 4)
-  expect not checked.out_of_order.has(true) and not checked.holds()
+  expect not checked.out_of_order.has(true) and not checked.passes()
 
   tightest = checked.tightest()
   expect tightest.contact == 1 and tightest.length == -0.11843  // 2.75 cos 30 - 5 sin 30
@@ -42,11 +42,11 @@ test "of equal lags, the innermost sample with the lowest step is the worst" {
 test "the tightest contact has the least lag beyond its gap, and is the first in a tie" {
   // The lags are 1 and 3 mm.
   var plug = ground_and_data(0.0, :all, [vec3(0.0, 0.0, 99.0), vec3(0.0, 0.0, 96.0)])
-  (gap, contact, holds) =
+  (gap, contact, passes) =
     each((2.0, 0, true), (2.000001, 1, true), (3.0, 1, true), (3.000001, 1, false))
   plug.order[1].gap = design.Millimeters.from_float(gap, :half_even) else panic("it's in range")
   checked = swept(plug, 1, 4)
-  expect checked.tightest().contact == contact and checked.holds() == holds
+  expect checked.tightest().contact == contact and checked.passes() == passes
 }
 
 test "a sample is out of order when the model has a contact early" (small: SmallOrderedPlug) {

@@ -35,7 +35,7 @@ pub fn summary(checked: Check) -> Text {
 
   // A name could otherwise forge a line, or send commands to the terminal.
   heading = lines.map(line => printf.replace_control_chars(line)).join("\n")
-  var text = "{heading}\n\n{contact_table(plug, swept)}"
+  var text = "{heading}\n\n{contact_table(checked)}"
   if checked.lags is some(lags) {
     text.add("\nSamples out of order: {lags.out_of_order.count(is_out => is_out)}\n")
     text.add("\n{lag_table(lags)}")
@@ -98,7 +98,7 @@ fn order_mark(is_early: Bool) -> Text {
   if is_early { "EARLY" } else { "ok" }
 }
 
-fn contact_table(plug: Design, swept: Sweep) -> Text {
+fn contact_table(checked: Check) -> Text {
   headings: List<List<Text>> = [
     ["", "Margin", "Depth at", "Margin at", "Its own"],
     [
@@ -106,7 +106,7 @@ fn contact_table(plug: Design, swept: Sweep) -> Text {
       "Result",
     ],
   ]
-  rows = headings + contact_rows(plug, swept)
+  rows = headings + contact_rows(checked.signals, checked.margins, checked.worst)
   unicode.format_table(rows, [Align.left] + List.filled(6, Align.right))
 }
 
@@ -116,7 +116,9 @@ spec fn is_ever_early(readings: [Reading], contact: Int) -> Bool {
   }
 }
 
-fn contact_rows(plug: Design, swept: Sweep) -> List<List<Text>> {
+fn contact_rows(plug: Design, swept: Sweep, worst: Reading) -> List<List<Text>> {
+  proved require identical(worst, swept.worst())
+
   // Each contact has a row, with its name and its own worst margin.
   claim result.size == plug.contacts.size and every row in result { row.size == 8 }
   claim every index, row in result { row[0] == plug.contacts[index].name }
@@ -128,7 +130,6 @@ fn contact_rows(plug: Design, swept: Sweep) -> List<List<Text>> {
     row[7] == if is_early { "FAIL" } else { "ok" }
   }
 
-  worst = swept.worst()
   var rows = List<List<Text>>()
   for index, contact in plug.contacts {
     own = swept.worst_for(index)

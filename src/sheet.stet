@@ -58,14 +58,14 @@ pub data KeyRow {
   pen: Pen,
   tag: Text?,
   depth: Text = "",
-  margin: Text = "",  // or the lag, in a key of lags
+  margin_or_lag: Text = "",  // whichever the key's kind is
   stage: Text = "",
   name: Text,
 }
 
-pub table KeyKind | margin_heading: Str | stage_heading: Str {
-  margins         | "Margin, mm"        | ""
-  lags            | "Lag, mm"           | "Stage"
+pub table KeyKind | value_heading: Str | stage_heading: Str {
+  margins         | "Margin, mm"       | ""
+  lags            | "Lag, mm"          | "Stage"
 }
 
 pub data Sheet {
@@ -314,7 +314,7 @@ fn key_table(rows: [KeyRow], kind: KeyKind, at: Vec2<F64>, name_column: F64) -> 
     pen: :travel,
     tag: none,
     depth: "Depth, mm",
-    margin: kind.margin_heading,
+    margin_or_lag: kind.value_heading,
     stage: kind.stage_heading,
     name: "",
   }
@@ -341,7 +341,7 @@ fn key_text(at: Vec2<F64>, row: KeyRow, name_column: F64, color: Str) -> Html {
 
   """
     <g transform="translate({pixels(at.x)} {pixels(at.y + 4.0)})" fill="{color}">
-    <text x="115" text-anchor="end">{row.depth}</text><text x="{stage_column - 15.0}" text-anchor="end">{row.margin}</text>
+    <text x="115" text-anchor="end">{row.depth}</text><text x="{stage_column - 15.0}" text-anchor="end">{row.margin_or_lag}</text>
     <text x="{stage_column}">{row.stage}</text><text x="{name_column}">{row.name}</text></g>
 
     """

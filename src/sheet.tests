@@ -5,7 +5,7 @@ fn sheet_with(name: Str) -> Sheet {
     notes: [name],
     strokes: [Stroke { points: [vec2(0.0, 0.0), vec2(8.0, 2.0)], pen: :shield }],
     markers: [Marker { at: vec2(8.0, 2.0), pen: :early, tag: name }],
-    key: [KeyRow { pen: :early, tag: name, depth: name, margin: name, stage: name, name }],
+    key: [KeyRow { pen: :early, tag: name, depth: name, margin_or_lag: name, stage: name, name }],
     tags_above: 0.0,
   }
 }
@@ -59,7 +59,7 @@ test "the heading, the tags and the key are all written, with each value in its 
         pen: :early,
         tag: "tag",
         depth: "depth",
-        margin: "margin",
+        margin_or_lag: "margin",
         stage: "stage",
         name: "name",
       },

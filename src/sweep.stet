@@ -110,7 +110,7 @@ spec fn is_worst_of(readings: [Reading], found: Reading) -> Bool {
   }
 }
 
-spec fn Sweep.holds(self, found: Reading) -> Bool {
+spec fn Sweep.contains(self, found: Reading) -> Bool {
   (any reading in @sampled { identical(found, reading) })
     or (any reading in @refined { identical(found, reading) })
 }
@@ -119,7 +119,7 @@ pub fn Sweep.worst(self) -> Reading {
   // The worst margin is the smallest over all the samples and the refined tilts.
   claim every reading in @sampled { result.margin() <= reading.margin() }
   claim every reading in @refined { result.margin() <= reading.margin() }
-  claim @holds(result)
+  claim @contains(result)
 
   // A refined tilt has to be worse than every sample to be reported.
   claim identical(result, @worst_sample()) or result.margin() < @worst_sample().margin()
@@ -135,7 +135,7 @@ pub fn Sweep.worst_for(self, contact: Int) -> Reading {
   require every reading in @refined { 0 <= contact < reading.tips.size }
   claim every reading in @sampled { result.margin_of(contact) <= reading.margin_of(contact) }
   claim every reading in @refined { result.margin_of(contact) <= reading.margin_of(contact) }
-  claim @holds(result)
+  claim @contains(result)
 
   sample = @sampled.min_by(reading => reading.margin_of(contact)) else panic("there's a sample")
   refined = @refined.min_by(reading => reading.margin_of(contact)) else panic("there's a contact")

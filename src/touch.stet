@@ -10,7 +10,8 @@ import ./ties { Arrival, nanometer }
 // How far the plug's origin has moved along the guide's axis.
 pub type Depth = Millimeters where -10_000_000_000 <= it <= 10_000_000_000
 
-// The depth at which each part first touches, at one tilt. Tips are in the design's order.
+// The depth at which each part first touches, at one tilt. Tips are listed as the design's contacts
+// are.
 pub data Reading { tilt: Tilt, shield: Depth, tips: List<Depth> } where tips.size > 0
 
 // A point of the plug, and the face that it mates with.

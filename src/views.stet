@@ -263,7 +263,7 @@ fn margin_rows(plug: Design, reading: Reading) -> List<KeyRow> {
     row = result[1 + index]
     row.name == contact.name
       and row.depth == reading.tips[index].text()
-      and row.margin
+      and row.margin_or_lag
         == (if design.is_signal_tip(plug, contact) { reading.margin_of(index).text() } else { "" })
       and row.tag == contact_tag(index)
   }
@@ -282,7 +282,7 @@ fn margin_rows(plug: Design, reading: Reading) -> List<KeyRow> {
       pen: if is_signal and margin < 0 { :early } else { :safe },
       tag: contact_tag(index),
       depth: reading.tips[index].text(),
-      margin: if is_signal { margin.text() } else { "" },
+      margin_or_lag: if is_signal { margin.text() } else { "" },
       name: contact.name,
     })
   }
@@ -309,7 +309,7 @@ fn lag_rows(plug: Design, reading: Reading, measured: [Lag]) -> List<KeyRow> {
   // It has its own lag, and is red exactly when that's less than its gap.
   claim every index in 0..plug.contacts.size {
     every found in measured {
-      if found.contact == index { result[1 + index].margin == found.length.text() }
+      if found.contact == index { result[1 + index].margin_or_lag == found.length.text() }
     }
   }
 
@@ -325,7 +325,7 @@ fn lag_rows(plug: Design, reading: Reading, measured: [Lag]) -> List<KeyRow> {
       pen: if own is some(found) and found.is_early() { :early } else { :safe },
       tag: contact_tag(index),
       depth: reading.tips[index].text(),
-      margin: own?.length.text() else "",
+      margin_or_lag: own?.length.text() else "",
       stage: plug.order[contact.stage].name,
       name: contact.name,
     })

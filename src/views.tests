@@ -53,9 +53,9 @@ test "the key gives each part its own depth and margin" {
   expect drawn.notes[0].ends_with("at 0.000° toward 0.000°, where the margin is -0.000001 mm.")
   expect drawn.key[..4] == [
     KeyRow { pen: :shield, tag: "S", depth: "5.000000", name: "Shield" },
-    KeyRow { pen: :early, tag: "1", depth: "4.999999", margin: "-0.000001", name: "P1" },
-    KeyRow { pen: :safe, tag: "2", depth: "5.000000", margin: "0.000000", name: "P2" },
-    KeyRow { pen: :safe, tag: "3", depth: "5.000001", margin: "0.000001", name: "P3" },
+    KeyRow { pen: :early, tag: "1", depth: "4.999999", margin_or_lag: "-0.000001", name: "P1" },
+    KeyRow { pen: :safe, tag: "2", depth: "5.000000", margin_or_lag: "0.000000", name: "P2" },
+    KeyRow { pen: :safe, tag: "3", depth: "5.000001", margin_or_lag: "0.000001", name: "P3" },
   ]
 }
 
@@ -70,7 +70,7 @@ test "a contact that isn't a signal tip is marked, with no margin and never in r
   expect drawn.markers.map(marker => marker.pen) == [:shield, :safe, :early]
   expect drawn.key[1..3] == [
     KeyRow { pen: :safe, tag: "1", depth: "3.000000", name: "P1" },
-    KeyRow { pen: :early, tag: "2", depth: "4.500000", margin: "-0.500000", name: "P2" },
+    KeyRow { pen: :early, tag: "2", depth: "4.500000", margin_or_lag: "-0.500000", name: "P2" },
   ]
 }
 
@@ -94,7 +94,7 @@ test "an order's views show the tightest contact's worst tilt, with what's early
     "30.000° toward 180.000°, where P3 has a lag of -1.267949 mm and needs 0.500000 mm."
   )
   expect drawn.markers.map(marker => marker.pen) == [:shield, :safe, :safe, :early, :safe]
-  expect drawn.key[..5].map(row => "{row.name}|{row.stage}|{row.depth}|{row.margin}") == [
+  expect drawn.key[..5].map(row => "{row.name}|{row.stage}|{row.depth}|{row.margin_or_lag}") == [
     "Shield||5.000000|",
     "P1|earth|-2.794229|",
     "P2|mains|0.937822|3.732051",
