@@ -22,8 +22,8 @@ pub fn Lag.is_early(self) -> Bool {
   @slack() < 0
 }
 
-// Whether a contact touches exactly `length` after the last thing that it waits for. Like the
-// other rules for the claims, this counts in nanometers.
+// Whether a contact touches exactly `length` after the last thing that it waits for. The length
+// is in nanometers.
 spec fn is_behind_by(plug: Design, reading: Reading, contact: Int, length: Int) -> Bool {
   plug.contacts.get(contact) is some(own)
     and reading.tips.get(contact) is some(tip)
@@ -110,8 +110,9 @@ fn made_at(lead: Lead, reading: Reading) -> Depth {
 fn timings(waits: Waits, tilt: Tilt) -> List<Timing> {
   claim result.size == waits.waiting.size
 
-  // If a stage is exactly level with the shield, it's the stage's error that sets a tie's width.
   turn = touch.rotation(touch.lean_vector(tilt))
+
+  // If a stage is exactly level with the shield, it's the stage's error that sets a tie's width.
   made = waits.leads.map(lead => (lead.arrival(turn), not lead.contacts.is_empty()))
   last_made = waits.spans.map(span => {
     made[span.start..span.end].max_by(((arrival, is_stage)) => (arrival.depth, is_stage))?.0

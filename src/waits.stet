@@ -1,5 +1,5 @@
-// What each contact waits for. `Waits.new` is the only code that knows the rules about stages, and
-// the lags, their near ties, the search and the report all go by the leads that it lists.
+// What each contact waits for. Only `Waits.new` works that out from the stages. The lags, their
+// near ties, the search and the report all go by the leads that it lists.
 import ./design { Contact, Design, Name }
 import ./touch { Lead, Probe, Reading }
 
