@@ -111,9 +111,13 @@ fn timings(waits: Waits, tilt: Tilt) -> List<Timing> {
   claim result.size == waits.waiting.size
 
   turn = touch.rotation(touch.lean_vector(tilt))
+  shield = touch.shield_arrival(turn, waits.plug.shield)
+  made = waits.leads.map(lead => {
+    is_stage = not lead.contacts.is_empty()
+    (if is_stage { lead.arrival(turn) } else { shield }, is_stage)
+  })
 
   // If a stage is exactly level with the shield, it's the stage's error that sets a tie's width.
-  made = waits.leads.map(lead => (lead.arrival(turn), not lead.contacts.is_empty()))
   last_made = waits.spans.map(span => {
     made[span.start..span.end].max_by(((arrival, is_stage)) => (arrival.depth, is_stage))?.0
   })

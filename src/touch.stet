@@ -68,7 +68,8 @@ fn arrival(turn: Quat<F64>, point: Vec3<F64>, face: Face) -> Arrival {
   Arrival { depth: travel(turn, point, face), error }
 }
 
-fn shield_arrival(turn: Quat<F64>, shield: Shield) -> Arrival {
+// This is the arrival of the shield's lead, but quicker, since all of its corners share one face.
+pub fn shield_arrival(turn: Quat<F64>, shield: Shield) -> Arrival {
   first = shield.corners.min_by(corner => travel(turn, corner, shield.face))
     else panic("a shield has a corner")
   arrival(turn, first, shield.face)
